@@ -1,0 +1,21 @@
+# Notes
+
+## Open questions
+- Should a subdivision nest inside another? Here deeds nest into subdivisions, one level deep, and
+  nesting one subdivision into another merges them. Reselling one lot in parts isn't covered.
+- Should a subdivision's lots have to adjoin on paper? Here any deeds may be nested, so that every
+  arrangement can be drawn. The subdivision calls for all the ground between its outermost lines.
+- Does a marker say whose corner it was? Here it doesn't, so any boundary can match it.
+- Should progress be saved? The spec doesn't ask for it, so the program touches no files.
+
+## What must always hold
+1. A later deed never takes ground from an earlier one.
+2. Parcels and unsold gaps add up exactly to the measured frontage, in hundredths of a foot, and no
+   ground has two owners.
+3. A sale gets all the ground that it calls for and that is still unsold, and no other ground.
+4. Lots created together share any error in proportion, to within a hundredth of a foot.
+5. Any arrangement that matches all the markers is accepted, and no other is.
+6. Every exercise can be solved with the keys, and none starts out solved.
+7. The worked arithmetic is right, and agrees with the map.
+
+## Other rules
