@@ -19,3 +19,5 @@
 7. The worked arithmetic is right, and agrees with the map.
 
 ## Other rules
+- In a subdivision, each line is rounded to the nearest hundredth, with a half going east. A lot's
+  width is the difference between its lines.
