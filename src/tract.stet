@@ -1,0 +1,82 @@
+// A tract as the surveyor finds it: its two frontages and the wording of its deeds.
+import ./ground { Feet, Span }
+import ./strip { DeedId }
+
+// How a deed describes its ground. Each distance runs from one corner of the tract, which is why
+// deeds that fit together on paper can overlap or leave a gap on the ground.
+pub type Description =
+  | from_west(skip: Feet, width: Feet)
+  | from_east(skip: Feet, width: Feet)
+  | all_but(west: Feet, east: Feet)
+
+pub Description is Shown {
+  fn text(self) -> Text {
+    match self {
+      :from_west(skip, width) if skip == 0 => "the west {plain(width)} ft"
+      :from_west(skip, width) => "the east {plain(width)} of the west {plain(skip + width)} ft"
+      :from_east(skip, width) if skip == 0 => "the east {plain(width)} ft"
+      :from_east(skip, width) => "the west {plain(width)} of the east {plain(skip + width)} ft"
+      :all_but(west, east) if west == 0 => "all but the east {plain(east)} ft"
+      :all_but(west, east) if east == 0 => "all but the west {plain(west)} ft"
+      :all_but(west, east) => "all but west {plain(west)} and east {plain(east)} ft"
+    }
+  }
+}
+
+fn plain(distance: Feet) -> Text { distance.text().without_trailing_zeros() }
+
+// Returns the ground that these words call for in a tract of this frontage.
+fn Description.locate(self, frontage: Feet) -> Span {
+  match self {
+    :from_west(skip, width) => Span { west: skip, east: skip + width }
+    :from_east(skip, width) => Span { west: frontage - skip - width, east: frontage - skip }
+    :all_but(west, east) => Span { west, east: frontage - east }
+  }
+}
+
+pub data Deed { buyer: Text, description: Description }
+
+pub data Tract {
+  on_paper: Feet,
+  measured: Feet,
+  deeds: List<Deed>,  // from west to east, which is how a subdivision lays out its lots
+} where on_paper > 0 and measured > 0
+
+// Returns the ground that a deed would get if it came first.
+pub fn Tract.call(self, deed: DeedId) -> Span { @deeds[deed].description.locate(@measured) }
+
+pub fn Tract.paper_width(self, deed: DeedId) -> Feet {
+  @deeds[deed].description.locate(@on_paper).width()
+}
+
+// Returns the ground between the outermost lines of these deeds.
+pub fn Tract.joint_call(self, lots: [DeedId]) -> Span {
+  require lots.size > 0
+  claim every lot in lots {
+    result.west <= @call(lot).west and @call(lot).east <= result.east
+  }
+
+  claim any lot in lots { result.west == @call(lot).west }
+  claim any lot in lots { result.east == @call(lot).east }
+
+  var joint = @call(lots[0])
+  for lot in lots {
+    call = @call(lot)
+    joint = Span { west: min(joint.west, call.west), east: max(joint.east, call.east) }
+  }
+
+  joint
+}
+
+// Returns the ground that two deeds both call for, once for each such pair.
+pub fn Tract.disputes(self) -> List<Span> {
+  var disputes = List<Span>()
+  for second in 0..@deeds.size {
+    for first in 0..second {
+      overlap = @call(first).overlap(@call(second))
+      if not overlap.is_empty() { disputes.push(overlap) }
+    }
+  }
+
+  disputes
+}

@@ -1,0 +1,35 @@
+// The three deeds fit together exactly if the tract measures 300 ft.
+fn three_deeds(measured: Feet) -> Tract {
+  Tract {
+    on_paper: 300,
+    measured,
+    deeds: [
+      Deed { buyer: "Ames", description: :from_west(0, 100) },
+      Deed { buyer: "Bell", description: :from_east(80, 120) },
+      Deed { buyer: "Cole", description: :all_but(220, 0) },
+    ],
+  }
+}
+
+test "deeds that fit on paper overlap when the measurement differs" {
+  expect three_deeds(300).disputes().is_empty()
+  expect three_deeds(291.50).disputes() == [Span { west: 91.50, east: 100 }]
+  expect three_deeds(304).disputes() == [Span { west: 220, east: 224 }]
+}
+
+test "a deed for all but a part changes width with the tract, though not on paper" {
+  tract = three_deeds(291.50)
+  expect tract.call(2) == Span { west: 220, east: 291.50 }
+  expect tract.paper_width(2) == 80
+  expect tract.joint_call([1, 2]) == Span { west: 91.50, east: 291.50 }
+}
+
+test "descriptions read as deeds do" {
+  expect "{Description.from_west(0, 100)}" == "the west 100 ft"
+  expect "{Description.from_west(100, 82.50)}" == "the east 82.5 of the west 182.5 ft"
+  expect "{Description.from_east(0, 60)}" == "the east 60 ft"
+  expect "{Description.from_east(60, 40)}" == "the west 40 of the east 100 ft"
+  expect "{Description.all_but(0, 90)}" == "all but the east 90 ft"
+  expect "{Description.all_but(70, 0)}" == "all but the west 70 ft"
+  expect "{Description.all_but(70, 90)}" == "all but west 70 and east 90 ft"
+}
