@@ -21,3 +21,6 @@
 ## Other rules
 - In a subdivision, each line is rounded to the nearest hundredth, with a half going east. A lot's
   width is the difference between its lines.
+- A deed whose ground was all sold before gets nothing. One that an earlier deed cuts through gets
+  the pieces on both sides, and so may a lot in a subdivision.
+- A subdivision shares ground lost to earlier deeds as it shares a shortage, wherever that ground is.
