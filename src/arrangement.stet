@@ -30,7 +30,7 @@ pub fn Arrangement.lots(self, sale: SaleId) -> List<DeedId> {
     result.has(deed) == (deed < @sale_of.size and @sale_of[deed] == sale)
   }
 
-  claim every index in 1..result.size { result[index - 1] < result[index] }
+  claim every east in 0..result.size, west in 0..east { result[west] < result[east] }
 
   var lots = List<DeedId>()
   for deed in 0..@sale_of.size {

@@ -6,70 +6,108 @@ import ./strip { DeedId, Strip }
 import ./tract { Tract }
 
 // What one sale called for, how much of that was still unsold, and what each of its lots got.
-pub data Sale { lots: List<DeedId>, call: Span, available: Feet, shares: List<Feet> }
+pub data Sale {
+  lots: List<DeedId>,
+  paper_widths: List<Feet>,
+  call: Span,
+  available: Feet,
+  shares: List<Feet>,
+}
 
 pub data Survey { sales: List<Sale>, strip: Strip }
+
+// No deed holds ground that an earlier one calls for.
+spec fn respects_seniority(strip: Strip, tract: Tract, sale_of: [SaleId]) -> Bool {
+  every earlier in 0..sale_of.size, later in 0..sale_of.size, station: Feet {
+    if sale_of[earlier] < sale_of[later] and tract.call(earlier).covers(station) {
+      not strip.holds(later, station)
+    }
+  }
+}
+
+// The lots hold all that was available, each in proportion to its width on paper.
+spec fn is_shared_fairly(strip: Strip, sale: Sale) -> Bool {
+  sale.shares.size == sale.lots.size
+    and sale.paper_widths.size == sale.lots.size
+    and sale.shares.sum() == sale.available
+    and every index, lot in sale.lots {
+      strip.hundredths_held(lot) == sale.shares[index].units
+        and proration.is_fair(
+          sale.shares[index],
+          sale.available,
+          sale.paper_widths[index],
+          sale.paper_widths.sum(),
+        )
+    }
+}
 
 // Satisfies the sales one at a time, from the earliest.
 pub fn lay_out(tract: Tract, arrangement: Arrangement) -> Survey {
   require arrangement.sale_of.size == tract.deeds.size
   claim result.strip.frontage == tract.measured
+  claim respects_seniority(result.strip, tract, arrangement.sale_of)
+  claim every sale in result.sales { is_shared_fairly(result.strip, sale) }
   claim result.sales.size == arrangement.sale_count
+  claim every id, sale in result.sales { is_sale_of(sale, tract, arrangement.lots(id)) }
 
-  // A later deed never holds ground that an earlier one calls for.
-  claim every earlier in 0..tract.deeds.size, later in 0..tract.deeds.size, station: Feet {
-    if arrangement.sale_of[earlier] < arrangement.sale_of[later]
-        and tract.call(earlier).covers(station) {
-      not result.strip.holds(later, station)
-    }
+  // No ground that a sale calls for is left unsold, and nobody holds ground outside their call.
+  claim every sale in result.sales, station: Feet {
+    if sale.call.covers(station) { not result.strip.is_unsold(station) }
   }
 
-  // No ground that a deed calls for is left unsold.
-  claim every deed in 0..tract.deeds.size, station: Feet {
-    if tract.call(deed).covers(station) { not result.strip.is_unsold(station) }
-  }
-
-  // Nobody holds ground outside their sale's call.
-  claim every deed in 0..tract.deeds.size, station: Feet {
-    if result.strip.holds(deed, station) {
-      result.sales[arrangement.sale_of[deed]].call.covers(station)
-    }
+  claim every deed, sale in arrangement.sale_of, station: Feet {
+    if result.strip.holds(deed, station) { result.sales[sale].call.covers(station) }
   }
 
   var strip = Strip.new(tract.measured), sales = List<Sale>()
-  for sale in 0..arrangement.sale_count {
-    invariant sales.size == sale and strip.frontage == tract.measured
-    invariant every deed in 0..tract.deeds.size, station: Feet {
-      if arrangement.sale_of[deed] < sale and tract.call(deed).covers(station) {
-        not strip.is_unsold(station)
-      }
+  for next in 0..arrangement.sale_count {
+    invariant sales.size == next and strip.frontage == tract.measured
+    invariant respects_seniority(strip, tract, arrangement.sale_of)
+    invariant every sale in sales { is_shared_fairly(strip, sale) }
+    invariant every id, sale in sales { is_sale_of(sale, tract, arrangement.lots(id)) }
+    invariant every sale in sales, station: Feet {
+      if sale.call.covers(station) { not strip.is_unsold(station) }
     }
 
-    invariant every deed in 0..tract.deeds.size, station: Feet {
-      if strip.holds(deed, station) {
-        arrangement.sale_of[deed] < sale and sales[arrangement.sale_of[deed]].call.covers(station)
-      }
+    invariant every deed, sale in arrangement.sale_of, station: Feet {
+      if sale < next and tract.call(deed).covers(station) { not strip.is_unsold(station) }
     }
 
-    invariant every earlier in 0..tract.deeds.size, later in 0..tract.deeds.size, station: Feet {
-      if arrangement.sale_of[earlier] < arrangement.sale_of[later]
-          and tract.call(earlier).covers(station) {
-        not strip.holds(later, station)
-      }
+    invariant every deed, sale in arrangement.sale_of, station: Feet {
+      if strip.holds(deed, station) { sale < next and sales[sale].call.covers(station) }
     }
 
-    sales.push(sell(edit strip, tract, arrangement.lots(sale)))
+    invariant every deed, sale in arrangement.sale_of {
+      if sale >= next { strip.hundredths_held(deed) == 0 }
+    }
+
+    sales.push(sell(edit strip, tract, arrangement.lots(next)))
   }
 
   Survey { sales, strip }
 }
 
+spec fn is_sale_of(sale: Sale, tract: Tract, lots: [DeedId]) -> Bool {
+  sale.lots == lots
+    and sale.call == tract.joint_call(sale.lots)
+    and sale.paper_widths.size == sale.lots.size
+    and every index, lot in sale.lots { sale.paper_widths[index] == tract.paper_width(lot) }
+}
+
 // Shares whatever is unsold within the lots' call among them. A lone deed's share is all of it.
 fn sell(edit strip: Strip, tract: Tract, lots: [DeedId]) -> Sale {
+  proved require every east in 0..lots.size, west in 0..east { lots[west] < lots[east] }
+  proved require every lot in lots { strip.hundredths_held(lot) == 0 }
   claim strip.frontage == old strip.frontage
-  claim result.lots == lots and result.call == tract.joint_call(lots)
-  claim every other: DeedId, station: Feet {
-    if (old strip).holds(other, station) { strip.holds(other, station) }
+  claim is_sale_of(result, tract, lots) and is_shared_fairly(strip, result)
+  claim every lot in lots {
+    result.call.west <= tract.call(lot).west and tract.call(lot).east <= result.call.east
+  }
+
+  claim every other: DeedId {
+    if not lots.has(other) {
+      strip.hundredths_held(other) == (old strip).hundredths_held(other)
+    }
   }
 
   claim every station: Feet {
@@ -86,12 +124,16 @@ fn sell(edit strip: Strip, tract: Tract, lots: [DeedId]) -> Sale {
 
   call = tract.joint_call(lots)
   available = strip.width_unsold(call)
-  shares = proration.prorate(available, lots.map(lot => tract.paper_width(lot)))
+  paper_widths = lots.map(lot => tract.paper_width(lot))
+  shares = proration.prorate(available, paper_widths)
   for index, lot in lots {
     invariant strip.hundredths_unsold(call) == shares[index..].sum().units
+    invariant every at, each_lot in lots {
+      strip.hundredths_held(each_lot) == if at < index { shares[at].units } else { 0 }
+    }
 
     strip.grant(lot, call, shares[index])
   }
 
-  Sale { lots, call, available, shares }
+  Sale { lots, paper_widths, call, available, shares }
 }
