@@ -3,8 +3,8 @@
 ## Open questions
 - Should a subdivision nest inside another? Here deeds nest into subdivisions, one level deep, and
   nesting one subdivision into another merges them. Reselling one lot in parts isn't covered.
-- Should a subdivision's lots have to adjoin on paper? Here any deeds may be nested, so that every
-  arrangement can be drawn. The subdivision calls for all the ground between its outermost lines.
+- May any deeds form a subdivision? Here only neighbors along the road may, or a lot could be given
+  ground far from its description. A subdivision calls for everything between its outermost lines.
 - Does a marker say whose corner it was? Here it doesn't, so any boundary can match it.
 - Should progress be saved? The spec doesn't ask for it, so the program touches no files.
 

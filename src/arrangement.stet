@@ -9,11 +9,16 @@ pub type SaleId = Size
 pub type Arrangement { pub readonly sale_of: List<SaleId>, pub readonly sale_count: Size }
   claim every sale in @sale_of { sale < @sale_count }
   claim every sale in 0..@sale_count { @sale_of.has(sale) }
+  // A subdivision never skips a deed that lies between two of its lots.
+  claim every east in 0..@sale_of.size, between in 0..east, west in 0..between {
+    if @sale_of[west] == @sale_of[east] { @sale_of[between] == @sale_of[east] }
+  }
 
 pub table Refusal | message: Str {
   already_first   | "That sale is already the earliest."
   already_last    | "That sale is already the latest."
   nothing_above   | "There's no sale above to nest with. Select the one below, and nest that."
+  not_neighbors   | "Only neighbors along the road can be nested. Move this sale below one."
   already_alone   | "That deed isn't in a subdivision."
 }
 
@@ -48,10 +53,10 @@ pub fn Arrangement.deeds_in_order(self) -> List<DeedId> {
 }
 
 pub type Move =
-  | earlier   // swap the deed's whole sale with the one before it
-  | later     // or with the one after it
-  | nest      // make one subdivision of the deed's sale and the one before it
-  | take_out  // make the deed a sale of its own, just after its subdivision
+  | earlier  // swap the deed's whole sale with the one before it
+  | later    // or with the one after it
+  | nest     // make one subdivision of the deed's sale and the one before it
+  | split    // cut the deed's subdivision in two, west of the deed if there's a lot there
 
 pub fn Arrangement.after(self, move: Move, deed: DeedId) -> Arrangement {
   claim if succeeds { result.sale_of.size == @sale_of.size }
@@ -63,9 +68,23 @@ pub fn Arrangement.after(self, move: Move, deed: DeedId) -> Arrangement {
     :later if sale + 1 == @sale_count => fail Refusal.already_last
     :later => @swapped(sale, sale + 1)
     :nest if sale == 0 => fail Refusal.nothing_above
-    :nest => @merged_with_previous(sale)
-    :take_out if @lots(sale).size == 1 => fail Refusal.already_alone
-    :take_out => @separated(deed)
+    :nest if @adjoins_previous(sale) => @merged_with_previous(sale)
+    :nest => fail Refusal.not_neighbors
+    :split if @joins_west_neighbor(deed) => @split_at(deed)
+    :split if @joins_west_neighbor(deed + 1) => @split_at(deed + 1)
+    :split => fail Refusal.already_alone
+  }
+}
+
+// Returns whether there's such a deed, and it was created together with the one to its west.
+pub fn Arrangement.joins_west_neighbor(self, deed: Int) -> Bool {
+  0 < deed < @sale_of.size and @sale_of[deed - 1] == @sale_of[deed]
+}
+
+fn Arrangement.adjoins_previous(self, sale: SaleId) -> Bool {
+  any deed in 1..@sale_of.size {
+    min(@sale_of[deed - 1], @sale_of[deed]) == sale - 1
+      and max(@sale_of[deed - 1], @sale_of[deed]) == sale
   }
 }
 
@@ -78,7 +97,7 @@ fn Arrangement.swapped(self, first: SaleId, second: SaleId) -> Arrangement {
 }
 
 fn Arrangement.merged_with_previous(self, merged: SaleId) -> Arrangement {
-  require 0 < merged < @sale_count
+  require 0 < merged < @sale_count and @adjoins_previous(merged)
 
   sale_of: List<SaleId> = @sale_of.map(sale => if sale >= merged { sale - 1 } else { sale })
   prove every sale in 0..@sale_count - 1 { sale_of.has(sale) } by {
@@ -88,13 +107,18 @@ fn Arrangement.merged_with_previous(self, merged: SaleId) -> Arrangement {
   Arrangement { sale_of, sale_count: @sale_count - 1 }
 }
 
-fn Arrangement.separated(self, deed: DeedId) -> Arrangement {
-  require deed < @sale_of.size
-  require any other in 0..@sale_of.size { other != deed and @sale_of[other] == @sale_of[deed] }
+// Makes a sale of the lots from `first` eastward, which comes just after the rest of their
+// subdivision.
+fn Arrangement.split_at(self, first: DeedId) -> Arrangement {
+  require @joins_west_neighbor(first)
 
-  subdivision = @sale_of[deed]
-  var sale_of: List<SaleId> = @sale_of.map(sale => if sale > subdivision { sale + 1 } else { sale })
-  sale_of[deed] = subdivision + 1
+  subdivision = @sale_of[first]
+  sale_of: List<SaleId> = List.filled_by(@sale_of.size, deed => {
+    sale = @sale_of[deed]
+    if sale > subdivision or (sale == subdivision and deed >= first) { sale + 1 } else { sale }
+  })
+
+  prove sale_of[first - 1] == subdivision and sale_of[first] == subdivision + 1
   prove every sale in 0..@sale_count + 1 { sale_of.has(sale) } by {
     prove @sale_of.has(if sale > subdivision { sale - 1 } else { sale })
   }
