@@ -24,3 +24,5 @@
 - A deed whose ground was all sold before gets nothing. One that an earlier deed cuts through gets
   the pieces on both sides, and so may a lot in a subdivision.
 - A subdivision shares ground lost to earlier deeds as it shares a shortage, wherever that ground is.
+- A marker is matched when somebody's ground begins or ends exactly on it. The edge of an unsold gap
+  counts, and a miss of a hundredth doesn't.

@@ -3,8 +3,11 @@
 // A distance, exact to a hundredth of a foot.
 pub type Feet = Decimal(2)
 
-// The frontage between two stations, which are distances from the tract's west corner. It's empty
-// unless `west` is less than `east`.
+// A place on the road, as its distance east of the tract's west corner.
+pub type Station = Feet where it >= 0
+
+// The frontage between two lines, which are measured as stations are. A deed's lines may fall
+// outside the tract. It's empty unless `west` is less than `east`.
 pub data Span { west: Feet, east: Feet }
 
 pub Span is Shown {

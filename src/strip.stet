@@ -1,5 +1,5 @@
 // Who holds each hundredth of a foot of the measured frontage.
-import ./ground { Feet, Span }
+import ./ground { Feet, Span, Station }
 
 // A deed's position in its tract's list of deeds.
 pub type DeedId = Size
@@ -45,6 +45,10 @@ pub spec fn Strip.holds(self, deed: DeedId, station: Feet) -> Bool {
   any parcel in @parcels { parcel.deed == deed and parcel.span.covers(station) }
 }
 
+pub spec fn Strip.is_boundary(self, station: Station) -> Bool {
+  any deed: DeedId { @holds(deed, station - 0.01) != @holds(deed, station) }
+}
+
 pub spec fn Strip.hundredths_unsold(self, call: Span) -> Int { width_within(@gaps, call) }
 
 pub spec fn Strip.hundredths_held(self, deed: DeedId) -> Int {
@@ -60,7 +64,17 @@ pub fn Strip.new(frontage: Feet) -> Strip {
 
 // Returns none for ground that's unsold or outside the tract.
 pub fn Strip.holder(self, station: Feet) -> DeedId? {
+  claim every deed: DeedId { (result == deed) == @holds(deed, station) }
+
+  prove parcels_at(@parcels, station) <= 1
   @parcels.first_where(parcel => parcel.span.covers(station))?.deed
+}
+
+// Returns whether somebody's ground begins or ends exactly here.
+pub fn Strip.has_boundary(self, station: Station) -> Bool {
+  claim result == @is_boundary(station)
+
+  @holder(station - 0.01) != @holder(station)
 }
 
 pub fn Strip.width_held(self, deed: DeedId) -> Feet {

@@ -1,0 +1,27 @@
+// One puzzle, and what it takes to solve it.
+import ./arrangement { Arrangement }
+import ./ground { Station }
+import ./survey
+import ./tract { Tract }
+
+// A corner marker that survives in the ground. It doesn't say whose corner it was.
+pub data Marker { name: Text, station: Station }
+
+pub data Exercise {
+  title: Text,
+  road: Text,
+  story: Text,
+  hints: List<Text>,  // from the gentlest to the one that gives the most away
+  tract: Tract,
+  markers: List<Marker>,
+}
+
+// An exercise stores no answer, so the markers alone decide.
+pub fn Exercise.is_solved_by(self, arrangement: Arrangement) -> Bool {
+  claim result == every marker in @markers {
+    survey.lay_out(@tract, arrangement).strip.is_boundary(marker.station)
+  }
+
+  strip = survey.lay_out(@tract, arrangement).strip
+  @markers.all(marker => strip.has_boundary(marker.station))
+}
