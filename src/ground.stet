@@ -3,6 +3,10 @@
 // A distance, exact to a hundredth of a foot.
 pub type Feet = Decimal(2)
 
+pub fn with_sign(change: Feet) -> Text {
+  if change > 0 { "+{change}" } else { "{change}" }
+}
+
 // A place on the road, as its distance east of the tract's west corner.
 pub type Station = Feet where it >= 0
 
