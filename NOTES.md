@@ -26,3 +26,5 @@
 - A subdivision shares ground lost to earlier deeds as it shares a shortage, wherever that ground is.
 - A marker is matched when somebody's ground begins or ends exactly on it. The edge of an unsold gap
   counts, and a miss of a hundredth doesn't.
+- Every exercise is open from the start, with its deeds sold one at a time from west to east. Each
+  keeps its arrangement, and its check mark once it has been solved, until the program ends.

@@ -1,0 +1,86 @@
+// The main page: an exercise's story, its sales and its markers.
+import extra/term_ui as ui
+import extra/tui { Run, Style }
+import ./arrangement { Arrangement }
+import ./attempt { Attempt }
+import ./exercise { Exercise }
+import ./ground
+import ./palette
+import ./strip { DeedId, Strip }
+import ./worksheet
+
+// With this many rows, there's room for a blank one between the parts of the largest exercise.
+const roomy_rows = 26
+
+pub fn show(attempt: Attempt) {
+  strip = attempt.survey().strip
+  ui.with_size((_, rows) => ui.column(gap: if rows >= roomy_rows { 1 } else { 0 }, () => {
+    ui.text(attempt.exercise.story)
+    ui.column(() => sales_table(attempt, strip))
+    ui.column(() => marker_list(attempt.exercise, strip))
+    ui.column(() => status(attempt))
+  }))
+}
+
+fn sales_table(attempt: Attempt, strip: Strip) {
+  titles = table_cells("Calls for", "Paper", "Ground", "Error")
+  ui.label("Sale   Buyer  {titles}", style: Style { dim: true, underline: true })
+  for deed in attempt.arrangement.deeds_in_order() { deed_row(attempt, strip, deed) }
+}
+
+fn deed_row(attempt: Attempt, strip: Strip, id: DeedId) {
+  deed = attempt.exercise.tract.deeds[id]
+  (on_paper, held) = (attempt.exercise.tract.paper_width(id), strip.width_held(id))
+  cells =
+    table_cells("{deed.description}", "{on_paper}", "{held}", ground.with_sign(held - on_paper))
+  is_selected = id == attempt.selected
+  style = Style { bold: is_selected }
+  ui.styled_text(
+    [
+      Run {
+        text: "{if is_selected { "▶" } else { " " }} {sale_mark(attempt.arrangement, id)}",
+        style,
+      },
+      Run { text: " {deed.buyer.pad_end(7)}", style: palette.of_deed(id) },
+      Run { text: cells, style },
+    ],
+    wraps: false,
+  )
+}
+
+// Numbers a sale on its first row, and brackets the lots of a subdivision.
+fn sale_mark(arrangement: Arrangement, deed: DeedId) -> Text {
+  number = arrangement.sale_of[deed] + 1
+  match (arrangement.joins_west_neighbor(deed), arrangement.joins_west_neighbor(deed + 1)) {
+    (false, false) => "{number} ──"
+    (false, true) => "{number} ┬─"
+    (true, true) => "  ├─"
+    (true, false) => "  └─"
+  }
+}
+
+fn table_cells(call: Str, on_paper: Str, held: Str, error: Str) -> Text {
+  " {call.pad_end(39)}{on_paper.pad_start(7)}{held.pad_start(8)}{error.pad_start(9)}"
+}
+
+fn marker_list(exercise: Exercise, strip: Strip) {
+  for marker in exercise.markers {
+    is_matched = strip.has_boundary(marker.station)
+    finding = worksheet.finding(marker, exercise.tract, strip)
+    ui.styled_text(
+      [
+        Run { text: if is_matched { "✓ " } else { "✗ " }, style: palette.of_marker(is_matched) },
+        Run { text: "{marker.name} at {marker.station}: {finding}" },
+      ],
+      wraps: false,
+    )
+  }
+}
+
+fn status(attempt: Attempt) {
+  if attempt.is_solved() {
+    ui.text("Solved! Every marker is matched.", style: palette.good)
+  }
+
+  ui.text(attempt.notice, style: Style { italic: true })
+}
