@@ -28,3 +28,5 @@
   counts, and a miss of a hundredth doesn't.
 - Every exercise is open from the start, with its deeds sold one at a time from west to east. Each
   keeps its arrangement, and its check mark once it has been solved, until the program ends.
+- The map stretches short distances so that they can be seen. A line is drawn under a marker only if
+  it matches it. Ground is shaded as disputed wherever two deeds call for it, whoever holds it.

@@ -6,20 +6,31 @@ import ./attempt { Attempt }
 import ./exercise { Exercise }
 import ./ground
 import ./palette
+import ./sketch
 import ./strip { DeedId, Strip }
 import ./worksheet
 
-// With this many rows, there's room for a blank one between the parts of the largest exercise.
-const roomy_rows = 26
+// The most rows that these take in 80 columns.
+const story_rows = 2
+const status_rows = 3
 
 pub fn show(attempt: Attempt) {
-  strip = attempt.survey().strip
-  ui.with_size((_, rows) => ui.column(gap: if rows >= roomy_rows { 1 } else { 0 }, () => {
-    ui.text(attempt.exercise.story)
-    ui.column(() => sales_table(attempt, strip))
-    ui.column(() => marker_list(attempt.exercise, strip))
-    ui.column(() => status(attempt))
-  }))
+  (exercise, strip) = (attempt.exercise, attempt.survey().strip)
+  table_rows = 1 + exercise.tract.deeds.size
+  needed = story_rows + sketch.height + table_rows + exercise.markers.size + status_rows
+
+  // Spare rows separate the parts, and go first where they help most.
+  ui.with_size((_, rows) => {
+    ui.text(exercise.story)
+    if rows >= needed + 3 { ui.label("") }
+    sketch.show(attempt)
+    if rows >= needed + 1 { ui.label("") }
+    sales_table(attempt, strip)
+    if rows >= needed + 2 { ui.label("") }
+    marker_list(exercise, strip)
+    if rows >= needed + 4 { ui.label("") }
+    status(attempt)
+  })
 }
 
 fn sales_table(attempt: Attempt, strip: Strip) {

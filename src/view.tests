@@ -38,3 +38,32 @@ test "each exercise keeps its arrangement and its check mark" {
   expect screen_after("lnp").contains("Solved")
   expect screen_after("p").contains("The Courthouse Fire")
 }
+
+test "the map shows a boundary shift across the disputed ground to the marker" {
+  expect screen_after("").lines()[4..10].map(line => line.trim_end()) == [
+    "                                           ▼108.40",
+    " │                      Ames                      │           Bell            │",
+    " │                     120.00                     │           68.40           │",
+    " │                                         ▒▒▒▒▒▒▒│                           │",
+    " W═══════ Mill Road: 200.00 ft on paper, 188.40 measured, 11.60 short ════════E",
+    " ━━━━━━━━━━━━━━━━━━━━━━━━━━━━━━━━━━━━━━━━━━━━━━━━━",
+  ]
+
+  expect screen_after("l").lines()[4..10].map(line => line.trim_end()) == [
+    "                                           ▼108.40",
+    " │                  Ames                   │               Bell               │",
+    " │                 108.40                  │              80.00               │",
+    " │                                         │▒▒▒▒▒▒                            │",
+    " W═══════ Mill Road: 200.00 ft on paper, 188.40 measured, 11.60 short ════════E",
+    " ━━━━━━━━━━━━━━━━━━━━━━━━━━━━━━━━━━━━━━━━━━×××××××",
+  ]
+}
+
+test "a window that's too narrow for the map says so" {
+  expect screen_after("p", size: (36, 40)).contains("Widen the window")
+}
+
+test "every exercise and hint fits in 80 by 24" {
+  screen = screen_after("n".repeat(each(0..10)) + "h".repeat(each(1..=3)))
+  expect screen.contains("Hint") and screen.contains("q quit") and not screen.contains("…")
+}

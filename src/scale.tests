@@ -1,0 +1,25 @@
+import ./course { exercises }
+import ./helpers { reachable }
+import ./survey
+
+test "every parcel and gap can be seen, and a line is under a marker only if it matches" {
+  exercise = exercises[each(0..exercises.size)]
+  width = each(78, 131)
+  scale = Scale.fit(exercise, width) else panic("the exercise fits")
+  expect scale.column(0) == 0 and scale.column(exercise.tract.measured) == width - 1
+
+  for arrangement in reachable(exercise.tract.deeds.size) {
+    strip = survey.lay_out(exercise.tract, arrangement).strip
+    spans = strip.parcels.map(parcel => parcel.span) + strip.gaps
+    for span in spans { expect scale.column(span.west) < scale.column(span.east) }
+    for marker in exercise.markers {
+      looks_matched = spans.any(span => scale.column(span.west) == scale.column(marker.station))
+      expect looks_matched == strip.has_boundary(marker.station)
+    }
+  }
+}
+
+test "four landmarks need ten columns" {
+  expect Scale.fit(exercises[0], 9) is none
+  expect Scale.fit(exercises[0], 10) is not none
+}
