@@ -2,7 +2,13 @@
 import ./attempt { Action, Attempt }
 import ./course { exercises }
 
-pub type App { pub readonly attempts: List<Attempt>, pub readonly current: Size = 0 }
+pub type Page = rules | board | arithmetic
+
+pub type App {
+  pub page: Page = :rules,
+  pub readonly attempts: List<Attempt>,
+  pub readonly current: Size = 0,
+}
   claim @current < @attempts.size
 
 pub fn App.new() -> App {

@@ -90,7 +90,10 @@ fn marker_list(exercise: Exercise, strip: Strip) {
 
 fn status(attempt: Attempt) {
   if attempt.is_solved() {
-    ui.text("Solved! Every marker is matched.", style: palette.good)
+    ui.text(
+      "Solved! Every marker is matched. Press w for the worked arithmetic.",
+      style: palette.good,
+    )
   }
 
   ui.text(attempt.notice, style: Style { italic: true })

@@ -4,6 +4,7 @@ import extra/tui { Key, Run, Style }
 import ./app { App }
 import ./attempt { Action }
 import ./board
+import ./pages
 import ./palette
 
 const board_keys: List<(Key, Action)> = [
@@ -21,7 +22,17 @@ const board_keys: List<(Key, Action)> = [
 pub fn show(edit app: App) {
   ui.column(padding: (1, 0), () => {
     title_bar(app)
-    board_page(edit app)
+    match app.page {
+      :board => board_page(edit app)
+      :rules => {
+        pages.show_rules()
+        reading_keys(edit app, '?')
+      }
+      :arithmetic => {
+        pages.show_arithmetic(app.attempt())
+        reading_keys(edit app, 'w')
+      }
+    }
   })
 
   if ui.is_pressed(:char('q')) { ui.quit() }
@@ -54,7 +65,15 @@ fn board_page(edit app: App) {
     ("←", "split"),
     ("u", "undo"),
   ])
-  key_row([("h", "hint"), ("r", "restart"), ("n", "next"), ("p", "previous"), ("q", "quit")])
+  key_row([
+    ("w", "arithmetic"),
+    ("h", "hint"),
+    ("r", "restart"),
+    ("n", "next"),
+    ("p", "previous"),
+    ("?", "rules"),
+    ("q", "quit"),
+  ])
 
   for (key, action) in board_keys {
     if ui.is_pressed(key) { app.apply(action) }
@@ -62,6 +81,16 @@ fn board_page(edit app: App) {
 
   if ui.is_pressed(:char('n')) { app.change_exercise(1) }
   if ui.is_pressed(:char('p')) { app.change_exercise(-1) }
+  if ui.is_pressed(:char('w')) { app.page = :arithmetic }
+  if ui.is_pressed(:char('?')) { app.page = :rules }
+}
+
+// The key that opened a page closes it too.
+fn reading_keys(edit app: App, opener: Char) {
+  key_row([("Enter", "go to the puzzle"), ("↑↓ PgUp PgDn", "scroll"), ("q", "quit")])
+  if ui.is_pressed(:enter) or ui.is_pressed(:escape) or ui.is_pressed(:char(opener)) {
+    app.page = :board
+  }
 }
 
 fn key_row(keys: [(Str, Str)]) {

@@ -5,10 +5,10 @@ const down = "\x1b[B"
 const right = "\x1b[C"
 const left = "\x1b[D"
 
-// Returns the text on the screen after these keys are typed.
+// Returns the text on the screen after the rules are dismissed and these keys are typed.
 fn screen_after(keys: Str, size: (Int, Int) = (80, 24)) -> Text {
   var app = App.new(), session = ui.Session.new(size)
-  session.send_keys(keys)
+  session.send_keys("\r" + keys)
   frame = session.render((edit provider) => with ui.View = edit provider { show(edit app) })
   frame.text()
 }
@@ -66,4 +66,26 @@ test "a window that's too narrow for the map says so" {
 test "every exercise and hint fits in 80 by 24" {
   screen = screen_after("n".repeat(each(0..10)) + "h".repeat(each(1..=3)))
   expect screen.contains("Hint") and screen.contains("q quit") and not screen.contains("…")
+}
+
+test "the arithmetic is for the player's own arrangement, and scrolls to its end" {
+  expect screen_after("w").contains("misses a marker")
+    and screen_after("w").contains("Sale 1: Ames")
+  expect screen_after("lw").contains("your solution")
+    and screen_after("lw").contains("Sale 1: Bell")
+  expect screen_after("lw" + down.repeat(20)).contains("on the line between Ames and Bell")
+}
+
+test "the board's keys do nothing behind another page" {
+  expect screen_after("?").contains("Earlier deeds are satisfied first")
+  expect screen_after(each("wlnw", "?ln?", "wln\r", "?ln\x1b")) == screen_after("")
+}
+
+type Columns = Int where 0 <= it <= 140
+type Rows = Int where 0 <= it <= 50
+
+test "no keys break the screen, at any size" (choices: List<u8>, columns: Columns, rows: Rows) {
+  keys = [up, down, left, right, "e", "l", "u", "r", "h", "n", "p", "w", "?", "\r"]
+  typed = choices.first_items(60).map(choice => keys[choice % keys.size]).join("")
+  expect screen_after(typed, size: (columns, rows)).lines().size <= rows
 }
