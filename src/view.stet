@@ -20,8 +20,13 @@ const board_keys: List<(Key, Action)> = [
 ]
 
 pub fn show(edit app: App) {
-  ui.column(padding: (1, 0), () => {
-    title_bar(app)
+  ui.with_size((columns, rows) => ui.column(padding: (1, 0), () => {
+    if columns < 80 or rows < 24 {
+      ui.label("Enlarge to 80×24 to see it all.", style: palette.bad)
+    } else {
+      title_bar(app)
+    }
+
     match app.page {
       :board => board_page(edit app)
       :rules => {
@@ -33,7 +38,7 @@ pub fn show(edit app: App) {
         reading_keys(edit app, 'w')
       }
     }
-  })
+  }))
 
   if ui.is_pressed(:char('q')) { ui.quit() }
 }

@@ -59,7 +59,9 @@ test "the map shows a boundary shift across the disputed ground to the marker" {
   ]
 }
 
-test "a window that's too narrow for the map says so" {
+test "a window that's too small says so" {
+  expect screen_after("", size: each((79, 24), (80, 23))).contains("Enlarge")
+  expect not screen_after("").contains("Enlarge")
   expect screen_after("p", size: (36, 40)).contains("Widen the window")
 }
 
