@@ -25,6 +25,13 @@ spec fn respects_seniority(strip: Strip, tract: Tract, sale_of: [SaleId]) -> Boo
   }
 }
 
+// Nor does it hold ground between an earlier subdivision's lots, which no one deed calls for.
+spec fn respects_sales(strip: Strip, sales: [Sale], sale_of: [SaleId]) -> Bool {
+  every earlier, sale in sales, later in 0..sale_of.size, station: Feet {
+    if earlier < sale_of[later] and sale.call.covers(station) { not strip.holds(later, station) }
+  }
+}
+
 // The lots hold all that was available, each in proportion to its width on paper.
 spec fn is_shared_fairly(strip: Strip, sale: Sale) -> Bool {
   sale.shares.size == sale.lots.size
@@ -46,6 +53,7 @@ pub fn lay_out(tract: Tract, arrangement: Arrangement) -> Survey {
   require arrangement.sale_of.size == tract.deeds.size
   claim result.strip.frontage == tract.measured
   claim respects_seniority(result.strip, tract, arrangement.sale_of)
+  claim respects_sales(result.strip, result.sales, arrangement.sale_of)
   claim every sale in result.sales { is_shared_fairly(result.strip, sale) }
   claim result.sales.size == arrangement.sale_count
   claim every id, sale in result.sales { is_sale_of(sale, tract, arrangement.lots(id)) }
@@ -63,6 +71,7 @@ pub fn lay_out(tract: Tract, arrangement: Arrangement) -> Survey {
   for next in 0..arrangement.sale_count {
     invariant sales.size == next and strip.frontage == tract.measured
     invariant respects_seniority(strip, tract, arrangement.sale_of)
+    invariant respects_sales(strip, sales, arrangement.sale_of)
     invariant every sale in sales { is_shared_fairly(strip, sale) }
     invariant every id, sale in sales { is_sale_of(sale, tract, arrangement.lots(id)) }
     invariant every sale in sales, station: Feet {
