@@ -100,9 +100,7 @@ fn Arrangement.merged_with_previous(self, merged: SaleId) -> Arrangement {
   require 0 < merged < @sale_count and @adjoins_previous(merged)
 
   sale_of: List<SaleId> = @sale_of.map(sale => if sale >= merged { sale - 1 } else { sale })
-  prove every sale in 0..@sale_count - 1 { sale_of.has(sale) } by {
-    prove @sale_of.has(sale) and @sale_of.has(sale + 1)
-  }
+  prove every sale in 0..@sale_count - 1 { sale_of.has(sale) }
 
   Arrangement { sale_of, sale_count: @sale_count - 1 }
 }
@@ -119,9 +117,7 @@ fn Arrangement.split_at(self, first: DeedId) -> Arrangement {
   })
 
   prove sale_of[first - 1] == subdivision and sale_of[first] == subdivision + 1
-  prove every sale in 0..@sale_count + 1 { sale_of.has(sale) } by {
-    prove @sale_of.has(if sale > subdivision { sale - 1 } else { sale })
-  }
+  prove every sale in 0..@sale_count + 1 { sale_of.has(sale) }
 
   Arrangement { sale_of, sale_count: @sale_count + 1 }
 }

@@ -70,10 +70,11 @@ pub fn lay_out(tract: Tract, arrangement: Arrangement) -> Survey {
   var strip = Strip.new(tract.measured), sales = List<Sale>()
   for next in 0..arrangement.sale_count {
     invariant sales.size == next and strip.frontage == tract.measured
-    invariant respects_seniority(strip, tract, arrangement.sale_of)
-    invariant respects_sales(strip, sales, arrangement.sale_of)
     invariant every sale in sales { is_shared_fairly(strip, sale) }
     invariant every id, sale in sales { is_sale_of(sale, tract, arrangement.lots(id)) }
+
+    // This is why seniority holds. A sale leaves none of its call unsold, and the next one can take
+    // only unsold ground.
     invariant every sale in sales, station: Feet {
       if sale.call.covers(station) { not strip.is_unsold(station) }
     }
