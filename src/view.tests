@@ -33,6 +33,23 @@ test "the arrows nest deeds into a subdivision and split it again" {
   expect screen_after(keys + "r").contains("3 ── Cobb")
 }
 
+// These keys open exercise 7, which lists Agnew, Baird, Chapel, Dove and Ellis, and select a deed.
+const to_chapel = "nnnnnn" + down + down
+const to_dove = to_chapel + down
+
+test "Baird and Dove share a line, so they nest" {
+  screen = screen_after(to_dove + "e" + right)
+  expect screen.contains("2 ┬─ Baird") and screen.contains("└─ Dove")
+}
+
+test "the chapel lies inside Baird's deed, so it doesn't nest from above or below" {
+  keys = each(to_chapel, to_dove, to_chapel + right + down) + right
+  screen = screen_after(keys)
+  expect ["2 ── Baird", "3 ── Chapel", "4 ── Dove"].all(row => screen.contains(row))
+  expect screen.contains("Chapel's deed lies wholly inside Baird's, so it's always sold alone.")
+  expect screen_after(keys + "u").contains("There's nothing to undo.")
+}
+
 test "each exercise keeps its arrangement and its check mark" {
   expect screen_after("ln").contains("More or Less") and screen_after("ln").contains("✓  2  3")
   expect screen_after("lnp").contains("Solved")
