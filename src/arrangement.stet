@@ -1,12 +1,19 @@
 // The player's account of the sales: which deeds were made together, and in what order.
+import ./ground { Span }
 import ./strip { DeedId }
+import ./tract { Tract }
 
 // A sale's position in time, where 0 is the earliest.
 pub type SaleId = Size
 
 // A sale is one deed, or a subdivision of several. Each deed names its sale, so no move can lose a
 // deed or use one twice.
-pub type Arrangement { pub readonly sale_of: List<SaleId>, pub readonly sale_count: Size }
+pub type Arrangement {
+  pub readonly sale_of: List<SaleId>,
+  pub readonly sale_count: Size,
+  calls: List<Span>,  // where each deed lies on the paper frontage
+}
+  claim @calls.size == @sale_of.size
   claim every sale in @sale_of { sale < @sale_count }
   claim every sale in 0..@sale_count { @sale_of.has(sale) }
   // A subdivision never skips a deed that lies between two of its lots.
@@ -23,10 +30,16 @@ pub table Refusal | message: Str {
 }
 
 // Returns the arrangement in which the deeds were sold one at a time, from west to east.
-pub fn Arrangement.new(deed_count: Size) -> Arrangement {
-  claim result.sale_of.size == deed_count
+pub fn Arrangement.new(tract: Tract) -> Arrangement {
+  claim result.sale_of.size == tract.deeds.size
+  claim every deed, call in result.calls { call == tract.paper_call(deed) }
 
-  Arrangement { sale_of: List.filled_by(deed_count, deed => deed), sale_count: deed_count }
+  count = tract.deeds.size
+  Arrangement {
+    sale_of: List.filled_by(count, deed => deed),
+    sale_count: count,
+    calls: List.filled_by(count, deed => tract.paper_call(deed)),
+  }
 }
 
 // Returns a sale's deeds, from west to east.
@@ -59,7 +72,9 @@ pub type Move =
   | split    // cut the deed's subdivision in two, west of the deed if there's a lot there
 
 pub fn Arrangement.after(self, move: Move, deed: DeedId) -> Arrangement {
-  claim if succeeds { result.sale_of.size == @sale_of.size }
+  claim if succeeds {
+    result.sale_of.size == @sale_of.size and result.calls == @calls
+  }
 
   sale = @sale_of[deed]
   match move {
@@ -93,7 +108,7 @@ fn Arrangement.swapped(self, first: SaleId, second: SaleId) -> Arrangement {
 
   sale_of =
     @sale_of.map(sale => if sale == first { second } else if sale == second { first } else { sale })
-  Arrangement { sale_of, sale_count: @sale_count }
+  Arrangement { ..self, sale_of }
 }
 
 fn Arrangement.merged_with_previous(self, merged: SaleId) -> Arrangement {
@@ -102,7 +117,7 @@ fn Arrangement.merged_with_previous(self, merged: SaleId) -> Arrangement {
   sale_of: List<SaleId> = @sale_of.map(sale => if sale >= merged { sale - 1 } else { sale })
   prove every sale in 0..@sale_count - 1 { sale_of.has(sale) }
 
-  Arrangement { sale_of, sale_count: @sale_count - 1 }
+  Arrangement { ..self, sale_of, sale_count: @sale_count - 1 }
 }
 
 // Makes a sale of the lots from `first` eastward, which comes just after the rest of their
@@ -119,5 +134,5 @@ fn Arrangement.split_at(self, first: DeedId) -> Arrangement {
   prove sale_of[first - 1] == subdivision and sale_of[first] == subdivision + 1
   prove every sale in 0..@sale_count + 1 { sale_of.has(sale) }
 
-  Arrangement { sale_of, sale_count: @sale_count + 1 }
+  Arrangement { ..self, sale_of, sale_count: @sale_count + 1 }
 }

@@ -1,27 +1,33 @@
-import ./helpers { arranged, notation, reachable }
+import ./ground { Feet }
+import ./helpers { arranged, notation, reachable, tract_of }
+
+// Returns a tract of deeds that are 10 ft wide and side by side.
+fn row(count: Size) -> Tract {
+  tract_of(100, 100, List.filled_by(count, deed => :from_west(Feet.units(1000 * deed), 10)))
+}
 
 test "a subdivision moves as one sale" {
-  expect notation(arranged("A BC D").after(:earlier, 2)) == "BC A D"
-  expect notation(arranged("A BC D").after(:later, 1)) == "A D BC"
-  expect arranged("D BC A").deeds_in_order() == [3, 1, 2, 0]
+  expect notation(arranged(row(4), "A BC D").after(:earlier, 2)) == "BC A D"
+  expect notation(arranged(row(4), "A BC D").after(:later, 1)) == "A D BC"
+  expect arranged(row(4), "D BC A").deeds_in_order() == [3, 1, 2, 0]
 }
 
 test "nesting merges two whole sales, and splitting cuts one beside the deed" {
-  expect notation(arranged("CD AB").after(:nest, 1)) == "ABCD"
-  expect notation(arranged("ABC D").after(:split, 2)) == "AB C D"
-  expect notation(arranged("ABC D").after(:split, each(0, 1))) == "A BC D"
+  expect notation(arranged(row(4), "CD AB").after(:nest, 1)) == "ABCD"
+  expect notation(arranged(row(4), "ABC D").after(:split, 2)) == "AB C D"
+  expect notation(arranged(row(4), "ABC D").after(:split, each(0, 1))) == "A BC D"
 }
 
 test "a move that would do nothing is refused" {
-  start = Arrangement.new(2)
+  start = Arrangement.new(row(2))
   expect start.after(:earlier, 0) fails :already_first
   expect start.after(:later, 1) fails :already_last
   expect start.after(:nest, 0) fails :nothing_above
   expect start.after(:split, each(0, 1)) fails :already_alone
-  expect arranged("A C B").after(:nest, 2) fails :not_neighbors
+  expect arranged(row(3), "A C B").after(:nest, 2) fails :not_neighbors
 }
 
 test "the moves reach every arrangement" {
   // A row of n deeds can be cut into k sales in (n - 1 choose k - 1) ways, each with k! orders.
-  expect [1, 2, 3, 4, 5, 6].map(count => reachable(count).size) == [1, 3, 11, 49, 261, 1631]
+  expect [1, 2, 3, 4, 5, 6].map(count => reachable(row(count)).size) == [1, 3, 11, 49, 261, 1631]
 }

@@ -18,7 +18,7 @@ pub type Attempt {
 }
 
 pub fn Attempt.new(exercise: Exercise) -> Attempt {
-  Attempt { exercise, arrangement: Arrangement.new(exercise.tract.deeds.size) }
+  Attempt { exercise, arrangement: Arrangement.new(exercise.tract) }
 }
 
 pub fn Attempt.survey(self) -> Survey { survey.lay_out(@exercise.tract, @arrangement) }
@@ -34,7 +34,7 @@ pub fn Attempt.apply(edit self, action: Action) {
       @notice = refusal.message
     }
     :undo => @undo()
-    :restart => @rearrange(Arrangement.new(@exercise.tract.deeds.size))
+    :restart => @rearrange(Arrangement.new(@exercise.tract))
     :hint => @give_hint()
   }
 }

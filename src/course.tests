@@ -18,15 +18,15 @@ const answers: List<(Text, Int)> = [
 ]
 
 fn solutions(exercise: Exercise) -> List<Arrangement> {
-  reachable(exercise.tract.deeds.size).filter(arrangement => exercise.is_solved_by(arrangement))
+  reachable(exercise.tract).filter(arrangement => exercise.is_solved_by(arrangement))
 }
 
 test "every exercise can be solved, and none starts out solved" {
   index = each(0..exercises.size)
   exercise = exercises[index]
   (answer, count) = answers[index]
-  expect not exercise.is_solved_by(Arrangement.new(exercise.tract.deeds.size))
-  expect exercise.is_solved_by(arranged(answer))
+  expect not exercise.is_solved_by(Arrangement.new(exercise.tract))
+  expect exercise.is_solved_by(arranged(exercise.tract, answer))
   expect solutions(exercise).size == count
 }
 
@@ -44,5 +44,6 @@ test "every order that matches the markers is accepted" {
 
 test "a boundary that's a hundredth of a foot off doesn't match" {
   marker = Marker { name: "Iron pipe", station: each(108.39, 108.41) }
-  expect not Exercise { ..exercises[0], markers: [marker] }.is_solved_by(arranged("B A"))
+  exercise = Exercise { ..exercises[0], markers: [marker] }
+  expect not exercise.is_solved_by(arranged(exercise.tract, "B A"))
 }

@@ -1,5 +1,15 @@
 // Helpers that the tests of several modules share.
 import ./arrangement { Arrangement, Move }
+import ./ground { Feet }
+import ./tract { Deed, Description, Tract }
+
+pub fn tract_of(on_paper: Feet, measured: Feet, descriptions: [Description]) -> Tract {
+  Tract {
+    on_paper,
+    measured,
+    deeds: descriptions.map(description => Deed { buyer: "", description }),
+  }
+}
 
 // Writes deed 0 as A and so on, with a word for each sale. In "C AB", deed 2 was sold first, and
 // then deeds 0 and 1 together.
@@ -9,12 +19,12 @@ pub fn notation(arrangement: Arrangement) -> Text {
 }
 
 // Returns each arrangement that some series of moves reaches from the start.
-pub fn reachable(deed_count: Size) -> List<Arrangement> {
-  var found: List<Arrangement> = [Arrangement.new(deed_count)]
+pub fn reachable(tract: Tract) -> List<Arrangement> {
+  var found: List<Arrangement> = [Arrangement.new(tract)]
   var seen = Set.of([found[0].sale_of]), visited = 0
   while visited < found.size {
     for move in Move.all {
-      for deed in 0..deed_count {
+      for deed in 0..tract.deeds.size {
         next = found[visited].after(move, deed) catch _ { continue }
         if seen.has(next.sale_of) { continue }
         seen.add(next.sale_of)
@@ -29,8 +39,7 @@ pub fn reachable(deed_count: Size) -> List<Arrangement> {
 }
 
 // The inverse of `notation`.
-pub fn arranged(sales: Str) -> Arrangement {
-  candidates = reachable(sales.size - sales.count(" "))
-  candidates.first_where(candidate => notation(candidate) == sales)
+pub fn arranged(tract: Tract, sales: Str) -> Arrangement {
+  reachable(tract).first_where(candidate => notation(candidate) == sales)
     else panic("can't reach {sales}")
 }

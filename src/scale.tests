@@ -8,7 +8,7 @@ test "every parcel and gap can be seen, and a line is under a marker only if it 
   scale = Scale.fit(exercise, width) else panic("the exercise fits")
   expect scale.column(0) == 0 and scale.column(exercise.tract.measured) == width - 1
 
-  for arrangement in reachable(exercise.tract.deeds.size) {
+  for arrangement in reachable(exercise.tract) {
     strip = survey.lay_out(exercise.tract, arrangement).strip
     spans = strip.parcels.map(parcel => parcel.span) + strip.gaps
     for span in spans { expect scale.column(span.west) < scale.column(span.east) }

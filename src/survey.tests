@@ -1,17 +1,9 @@
 import ./arrangement { Move }
-import ./helpers { arranged }
-import ./tract { Deed, Description }
-
-fn tract_of(on_paper: Feet, measured: Feet, descriptions: [Description]) -> Tract {
-  Tract {
-    on_paper,
-    measured,
-    deeds: descriptions.map(description => Deed { buyer: "", description }),
-  }
-}
+import ./helpers { arranged, tract_of }
+import ./tract { Description }
 
 fn widths(tract: Tract, sales: Str) -> List<Feet> {
-  strip = lay_out(tract, arranged(sales)).strip
+  strip = lay_out(tract, arranged(tract, sales)).strip
   List.filled_by(tract.deeds.size, deed => strip.width_held(deed))
 }
 
@@ -24,7 +16,7 @@ test "the later deed bears a shortage, unless the lots were created together" {
 
 test "a surplus that no deed calls for is unsold, unless the lots were created together" {
   tract = tract_of(200, 210, [:from_west(0, 120), :from_east(0, 80)])
-  expect lay_out(tract, arranged("B A")).strip.gaps == [Span { west: 120, east: 130 }]
+  expect lay_out(tract, arranged(tract, "B A")).strip.gaps == [Span { west: 120, east: 130 }]
   expect widths(tract, "AB") == [126, 84]
 }
 
@@ -100,7 +92,7 @@ test "every hundredth goes where the model puts it" (
     }),
   )
 
-  var arrangement = Arrangement.new(wordings.size)
+  var arrangement = Arrangement.new(tract)
   for (move, deed) in moves {
     arrangement = arrangement.after(move, deed % wordings.size) catch _ { continue }
   }

@@ -45,9 +45,10 @@ pub data Tract {
 // Returns the ground that a deed would get if it came first.
 pub fn Tract.call(self, deed: DeedId) -> Span { @deeds[deed].description.locate(@measured) }
 
-pub fn Tract.paper_width(self, deed: DeedId) -> Feet {
-  @deeds[deed].description.locate(@on_paper).width()
-}
+// Returns what it would get if the tract also measured what its papers say.
+pub fn Tract.paper_call(self, deed: DeedId) -> Span { @deeds[deed].description.locate(@on_paper) }
+
+pub fn Tract.paper_width(self, deed: DeedId) -> Feet { @paper_call(deed).width() }
 
 // Returns the ground between the outermost lines of these deeds.
 pub fn Tract.joint_call(self, lots: [DeedId]) -> Span {

@@ -2,7 +2,7 @@ import ./course { exercises }
 import ./helpers { arranged, reachable }
 
 test "a later deed's steps take off what the earlier one holds" {
-  sections = work_out(exercises[0], arranged("B A"))
+  sections = work_out(exercises[0], arranged(exercises[0].tract, "B A"))
   expect sections[1].lines[1] == "  from (188.40 - 80.00 = 108.40) to 188.40"
   expect sections[2].heading == "Sale 2: Ames"
   expect sections[2].lines == [
@@ -15,7 +15,7 @@ test "a later deed's steps take off what the earlier one holds" {
 }
 
 test "a subdivision's steps prorate what's left" {
-  section = work_out(exercises[6], arranged("C AB DE"))[2]
+  section = work_out(exercises[6], arranged(exercises[6].tract, "C AB DE"))[2]
   expect section.heading == "Sale 2: Agnew, Baird, created together"
   expect section.lines[4..] == [
     "Width called for: 240.00 - 0.00 = 240.00",
@@ -31,13 +31,13 @@ test "a subdivision's steps prorate what's left" {
 
 test "a call that passes a corner is cut back" {
   exercise = Exercise { ..exercises[0], tract: Tract { ..exercises[0].tract, measured: 110 } }
-  lines = work_out(exercise, arranged("A B")).flat_map(section => section.lines)
+  lines = work_out(exercise, arranged(exercise.tract, "A B")).flat_map(section => section.lines)
   expect lines.has("Less what lies outside the tract: 120.00 - 10.00 = 110.00")
   expect lines.has("Bell gets 0.00 ft")
 }
 
 fn findings(exercise: Exercise, sales: Str) -> List<Text> {
-  strip = survey.lay_out(exercise.tract, arranged(sales)).strip
+  strip = survey.lay_out(exercise.tract, arranged(exercise.tract, sales)).strip
   exercise.markers.map(marker => finding(marker, exercise.tract, strip))
 }
 
@@ -78,7 +78,7 @@ fn check_sums(line: Str) -> F64? {
 test "for every arrangement, each sum is right and the steps lead to what's on the ground" {
   set_time_limit(120s)
   exercise = exercises[each(0..exercises.size)]
-  for arrangement in reachable(exercise.tract.deeds.size) {
+  for arrangement in reachable(exercise.tract) {
     laid_out = survey.lay_out(exercise.tract, arrangement)
     sections = work_out(exercise, arrangement)
     lines = sections.flat_map(section => section.lines)
