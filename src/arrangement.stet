@@ -1,5 +1,5 @@
 // The player's account of the sales: which deeds were made together, and in what order.
-import ./ground { Span }
+import ./ground { Feet, Span }
 import ./strip { DeedId }
 import ./tract { Tract }
 
@@ -20,6 +20,42 @@ pub type Arrangement {
   claim every east in 0..@sale_of.size, between in 0..east, west in 0..between {
     if @sale_of[west] == @sale_of[east] { @sale_of[between] == @sale_of[east] }
   }
+  // Every subdivision is an unbroken run of neighbors.
+  claim has_no_paper_gaps(@calls, @sale_of)
+  claim sells_inner_deeds_alone(@calls, @sale_of)
+
+// On paper, all of the ground between a sale's outermost lines is in one of its deeds.
+spec fn has_no_paper_gaps(calls: [Span], sale_of: [SaleId]) -> Bool {
+  require calls.size == sale_of.size
+
+  every west in 0..calls.size, east in 0..calls.size, station: Feet {
+    if sale_of[west] == sale_of[east] and calls[west].west <= station < calls[east].east {
+      any lot in 0..calls.size { sale_of[lot] == sale_of[west] and calls[lot].covers(station) }
+    }
+  }
+}
+
+spec fn sells_inner_deeds_alone(calls: [Span], sale_of: [SaleId]) -> Bool {
+  require calls.size == sale_of.size
+
+  every deed in 0..calls.size, other in 0..calls.size {
+    if other != deed and sale_of[other] == sale_of[deed] { not is_inner(calls, deed) }
+  }
+}
+
+// The deed lies wholly inside another.
+spec fn is_inner(calls: [Span], deed: Int) -> Bool {
+  require 0 <= deed < calls.size
+
+  any outer, call in calls {
+    outer != deed and call.west <= calls[deed].west and calls[deed].east <= call.east
+  }
+}
+
+// The two meet at a line or overlap in part.
+spec fn are_neighbors(one: Span, other: Span) -> Bool {
+  one.west < other.west <= one.east < other.east or other.west < one.west <= other.east < one.east
+}
 
 pub table Refusal | message: Str {
   already_first   | "That sale is already the earliest."
@@ -75,6 +111,31 @@ pub fn Arrangement.after(self, move: Move, deed: DeedId) -> Arrangement {
   claim if succeeds {
     result.sale_of.size == @sale_of.size and result.calls == @calls
   }
+
+  // Neighbors can always be nested, unless one has to be sold alone, and nothing else can.
+  claim if move is :nest {
+    succeeds == any lot in 0..@calls.size, above in 0..@calls.size {
+      @sale_of[lot] == @sale_of[deed]
+        and @sale_of[above] == @sale_of[deed] - 1
+        and are_neighbors(@calls[lot], @calls[above])
+        and not is_inner(@calls, lot)
+        and not is_inner(@calls, above)
+    }
+  }
+
+  claim if move is :nest and succeeds {
+    every lot, its_sale in @sale_of {
+      (result.sale_of[lot] == result.sale_of[deed])
+        == (@sale_of[deed] - 1 <= its_sale <= @sale_of[deed])
+    }
+  }
+
+  // Any subdivision can be split.
+  claim if move is :split {
+    succeeds == any lot, its_sale in @sale_of { lot != deed and its_sale == @sale_of[deed] }
+  }
+
+  claim if move is :split and succeeds { result.sale_count == @sale_count + 1 }
 
   sale = @sale_of[deed]
   match move {

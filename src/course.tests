@@ -38,6 +38,22 @@ test "all of an exercise's solutions give everyone some ground, and the same gro
   for deed in 0..exercise.tract.deeds.size { expect strips[0].width_held(deed) > 0 }
 }
 
+test "no arrangement moves a deed wholly outside its own call" {
+  tract = exercises[each(0..exercises.size)].tract
+  var strays = List<Text>()
+  for arrangement in reachable(tract) {
+    parcels = survey.lay_out(tract, arrangement).strip.parcels
+    for id, deed in tract.deeds {
+      held = parcels.filter(parcel => parcel.deed == id)
+      if held.size > 0 and held.all(parcel => parcel.span.overlap(tract.call(id)).is_empty()) {
+        strays.push("{deed.buyer} in {notation(arrangement)}")
+      }
+    }
+  }
+
+  expect strays == []
+}
+
 test "every order that matches the markers is accepted" {
   expect solutions(exercises[4]).map(notation).sorted() == ["B A CD", "B CD A", "CD B A"]
 }
