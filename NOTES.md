@@ -3,8 +3,6 @@
 ## Open questions
 - Should a subdivision nest inside another? Here deeds nest into subdivisions, one level deep, and
   nesting one subdivision into another merges them. Reselling one lot in parts isn't covered.
-- May any deeds form a subdivision? Here only neighbors along the road may, or a lot could be given
-  ground far from its description. A subdivision calls for everything between its outermost lines.
 - Does a marker say whose corner it was? Here it doesn't, so any boundary can match it.
 - Should progress be saved? The spec doesn't ask for it, so the program touches no files.
 
@@ -17,8 +15,15 @@
 5. Any arrangement that matches all the markers is accepted, and no other is.
 6. Every exercise can be solved with the keys, and none starts out solved.
 7. The worked arithmetic is right, and agrees with the map.
+8. Neighbors can always be nested, and every subdivision is an unbroken run of neighbors. Two deeds
+   are neighbors when they meet at a line or overlap in part on paper, whatever the tract measures.
+9. A deed that on paper lies wholly inside another is always sold alone.
+10. In no arrangement of any exercise does a deed that holds ground lie wholly outside its own call.
 
 ## Other rules
+- A subdivision calls for everything between its outermost lines.
+- A deed lies wholly inside another even if they share one line or both. Pressing → on it gives that
+  reason, even when there's no sale above.
 - In a subdivision, each line is rounded to the nearest hundredth, with a half going east. A lot's
   width is the difference between its lines.
 - A deed whose ground was all sold before gets nothing. One that an earlier deed cuts through gets

@@ -16,10 +16,6 @@ pub type Arrangement {
   claim @calls.size == @sale_of.size
   claim every sale in @sale_of { sale < @sale_count }
   claim every sale in 0..@sale_count { @sale_of.has(sale) }
-  // A subdivision never skips a deed that lies between two of its lots.
-  claim every east in 0..@sale_of.size, between in 0..east, west in 0..between {
-    if @sale_of[west] == @sale_of[east] { @sale_of[between] == @sale_of[east] }
-  }
   // Every subdivision is an unbroken run of neighbors.
   claim has_no_paper_gaps(@calls, @sale_of)
   claim sells_inner_deeds_alone(@calls, @sale_of)
@@ -30,9 +26,15 @@ spec fn has_no_paper_gaps(calls: [Span], sale_of: [SaleId]) -> Bool {
 
   every west in 0..calls.size, east in 0..calls.size, station: Feet {
     if sale_of[west] == sale_of[east] and calls[west].west <= station < calls[east].east {
-      any lot in 0..calls.size { sale_of[lot] == sale_of[west] and calls[lot].covers(station) }
+      describes(calls, sale_of, sale_of[west], station)
     }
   }
+}
+
+spec fn describes(calls: [Span], sale_of: [SaleId], sale: Int, station: Feet) -> Bool {
+  require calls.size == sale_of.size
+
+  any lot, call in calls { sale_of[lot] == sale and call.covers(station) }
 }
 
 spec fn sells_inner_deeds_alone(calls: [Span], sale_of: [SaleId]) -> Bool {
@@ -57,12 +59,24 @@ spec fn are_neighbors(one: Span, other: Span) -> Bool {
   one.west < other.west <= one.east < other.east or other.west < one.west <= other.east < one.east
 }
 
-pub table Refusal | message: Str {
-  already_first   | "That sale is already the earliest."
-  already_last    | "That sale is already the latest."
-  nothing_above   | "There's no sale above to nest with. Select the one below, and nest that."
-  not_neighbors   | "Only neighbors along the road can be nested. Move this sale below one."
-  already_alone   | "That deed isn't in a subdivision."
+pub type Refusal =
+  | already_first
+  | already_last
+  | nothing_above
+  | not_neighbors
+  | lies_inside(inner: DeedId, outer: DeedId)
+  | already_alone
+
+pub fn Refusal.message(self, tract: Tract) -> Text {
+  match self {
+    :already_first => "That sale is already the earliest."
+    :already_last => "That sale is already the latest."
+    :nothing_above => "There's no sale above to nest with. Select the one below, and nest that."
+    :not_neighbors => "Only neighbors along the road can be nested. Move this sale below one."
+    :lies_inside(inner, outer) => "{tract.deeds[inner].buyer}'s deed lies wholly inside "
+      + "{tract.deeds[outer].buyer}'s, so it's always sold alone."
+    :already_alone => "That deed isn't in a subdivision."
+  }
 }
 
 // Returns the arrangement in which the deeds were sold one at a time, from west to east.
@@ -143,24 +157,25 @@ pub fn Arrangement.after(self, move: Move, deed: DeedId) -> Arrangement {
     :earlier => @swapped(sale - 1, sale)
     :later if sale + 1 == @sale_count => fail Refusal.already_last
     :later => @swapped(sale, sale + 1)
-    :nest if sale == 0 => fail Refusal.nothing_above
-    :nest if @adjoins_previous(sale) => @merged_with_previous(sale)
-    :nest => fail Refusal.not_neighbors
-    :split if @joins_west_neighbor(deed) => @split_at(deed)
-    :split if @joins_west_neighbor(deed + 1) => @split_at(deed + 1)
-    :split => fail Refusal.already_alone
+    :nest => @merged_with_previous(sale)
+    :split => @split_beside(deed)
   }
 }
 
-// Returns whether there's such a deed, and it was created together with the one to its west.
-pub fn Arrangement.joins_west_neighbor(self, deed: Int) -> Bool {
-  0 < deed < @sale_of.size and @sale_of[deed - 1] == @sale_of[deed]
+// Fails if this is the sale of a deed that lies wholly inside another.
+fn Arrangement.refuse_inner_deed(self, sale: SaleId) {
+  claim fails == any deed, its_sale in @sale_of { its_sale == sale and is_inner(@calls, deed) }
+
+  for inner in @lots(sale) {
+    for outer, call in @calls {
+      if outer != inner and call.encloses(@calls[inner]) { fail Refusal.lies_inside(inner, outer) }
+    }
+  }
 }
 
 fn Arrangement.adjoins_previous(self, sale: SaleId) -> Bool {
-  any deed in 1..@sale_of.size {
-    min(@sale_of[deed - 1], @sale_of[deed]) == sale - 1
-      and max(@sale_of[deed - 1], @sale_of[deed]) == sale
+  any lot in 0..@calls.size, above in 0..@calls.size {
+    @sale_of[lot] == sale and @sale_of[above] == sale - 1 and @calls[lot].touches(@calls[above])
   }
 }
 
@@ -173,26 +188,48 @@ fn Arrangement.swapped(self, first: SaleId, second: SaleId) -> Arrangement {
 }
 
 fn Arrangement.merged_with_previous(self, merged: SaleId) -> Arrangement {
-  require 0 < merged < @sale_count and @adjoins_previous(merged)
+  require merged < @sale_count
+
+  @refuse_inner_deed(merged)
+  if merged == 0 { fail Refusal.nothing_above }
+  @refuse_inner_deed(merged - 1)
+  if not @adjoins_previous(merged) { fail Refusal.not_neighbors }
 
   sale_of: List<SaleId> = @sale_of.map(sale => if sale >= merged { sale - 1 } else { sale })
   prove every sale in 0..@sale_count - 1 { sale_of.has(sale) }
 
+  // Each sale keeps all of its ground, and there's none between the two that merge.
+  prove every lot in 0..@calls.size, station: Feet {
+    if describes(@calls, @sale_of, @sale_of[lot], station) {
+      describes(@calls, sale_of, sale_of[lot], station)
+    }
+  }
+
+  prove every west in 0..@calls.size, east in 0..@calls.size, station: Feet {
+    if sale_of[west] == sale_of[east] and @calls[west].west <= station < @calls[east].east {
+      describes(@calls, @sale_of, @sale_of[west], station)
+        or describes(@calls, @sale_of, @sale_of[east], station)
+    }
+  }
+
   Arrangement { ..self, sale_of, sale_count: @sale_count - 1 }
 }
 
-// Makes a sale of the lots from `first` eastward, which comes just after the rest of their
-// subdivision.
-fn Arrangement.split_at(self, first: DeedId) -> Arrangement {
-  require @joins_west_neighbor(first)
+// The east part becomes a sale of its own, which comes just after the rest of the subdivision.
+fn Arrangement.split_beside(self, deed: DeedId) -> Arrangement {
+  subdivision = @sale_of[deed]
+  lots = @lots(subdivision)
+  if lots.all(lot => lot == deed) { fail Refusal.already_alone }
 
-  subdivision = @sale_of[first]
-  sale_of: List<SaleId> = List.filled_by(@sale_of.size, deed => {
-    sale = @sale_of[deed]
-    if sale > subdivision or (sale == subdivision and deed >= first) { sale + 1 } else { sale }
+  // The east part has the lots that begin at the cut or beyond it.
+  line = @calls[deed].west
+  cut = if lots.any(lot => @calls[lot].west < line) { line } else { line + 0.01 }
+  sale_of: List<SaleId> = List.filled_by(@sale_of.size, lot => {
+    (sale, is_east) = (@sale_of[lot], @calls[lot].west >= cut)
+    if sale > subdivision or (sale == subdivision and is_east) { sale + 1 } else { sale }
   })
 
-  prove sale_of[first - 1] == subdivision and sale_of[first] == subdivision + 1
+  prove sale_of.has(subdivision) and sale_of.has(subdivision + 1)
   prove every sale in 0..@sale_count + 1 { sale_of.has(sale) }
 
   Arrangement { ..self, sale_of, sale_count: @sale_count + 1 }

@@ -31,7 +31,7 @@ pub fn Attempt.apply(edit self, action: Action) {
     :select_previous => @move_selection(-1)
     :select_next => @move_selection(1)
     :move(move) => @rearrange(@arrangement.after(move, @selected)) catch refusal {
-      @notice = refusal.message
+      @notice = refusal.message(@exercise.tract)
     }
     :undo => @undo()
     :restart => @rearrange(Arrangement.new(@exercise.tract))

@@ -61,12 +61,13 @@ fn deed_row(attempt: Attempt, strip: Strip, id: DeedId) {
 
 // Numbers a sale on its first row, and brackets the lots of a subdivision.
 fn sale_mark(arrangement: Arrangement, deed: DeedId) -> Text {
-  number = arrangement.sale_of[deed] + 1
-  match (arrangement.joins_west_neighbor(deed), arrangement.joins_west_neighbor(deed + 1)) {
-    (false, false) => "{number} ──"
-    (false, true) => "{number} ┬─"
-    (true, true) => "  ├─"
-    (true, false) => "  └─"
+  sale = arrangement.sale_of[deed]
+  lots = arrangement.lots(sale)
+  match (lots.first() == deed, lots.last() == deed) {
+    (true, true) => "{sale + 1} ──"
+    (true, false) => "{sale + 1} ┬─"
+    (false, false) => "  ├─"
+    (false, true) => "  └─"
   }
 }
 

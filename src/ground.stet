@@ -27,6 +27,11 @@ pub fn Span.width(self) -> Feet {
 // Returns whether this includes the hundredth of a foot that's just east of `station`.
 pub fn Span.covers(self, station: Feet) -> Bool { @west <= station < @east }
 
+// Returns whether the two share any ground, or just a line.
+pub fn Span.touches(self, other: Span) -> Bool { @west <= other.east and other.west <= @east }
+
+pub fn Span.encloses(self, other: Span) -> Bool { @west <= other.west and other.east <= @east }
+
 pub fn Span.overlap(self, other: Span) -> Span {
   claim every station: Feet {
     result.covers(station) == (@covers(station) and other.covers(station))
