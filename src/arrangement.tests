@@ -27,6 +27,29 @@ test "a move that would do nothing is refused" {
   expect arranged(row(3), "A C B").after(:nest, 2) fails :not_neighbors
 }
 
+test "a hundredth of a foot on paper parts two deeds, though they overlap on the ground" {
+  tract = tract_of(100, 90, [:from_west(0, 50), :from_east(0, 49.99)])
+  expect Arrangement.new(tract).after(:nest, 1) fails :not_neighbors
+}
+
+test "a deed inside another nests with nobody, even where it shares a line" {
+  inner: Feet = each(0, 10, 30)
+  tract = tract_of(100, 100, [:from_west(0, 50), :from_west(inner, 20), :from_west(50, 50)])
+  expect arranged(tract, each("A B C", "C B A", "B A C")).after(:nest, 1) fails :lies_inside(1, 0)
+  expect arranged(tract, "B AC").after(:nest, each(0, 2)) fails :lies_inside(1, 0)
+}
+
+test "two deeds for the same ground each lie inside the other" {
+  tract = tract_of(100, 90, [:from_west(0, 50), :all_but(0, 50), :from_east(0, 50)])
+  expect arranged(tract, "A B C").after(:nest, 2) fails :lies_inside(1, 0)
+  expect arranged(tract, "B A C").after(:nest, 2) fails :lies_inside(0, 1)
+}
+
+test "a subdivision that surrounds a deed splits from either side of it" {
+  tract = tract_of(100, 100, [:from_west(0, 50), :from_west(10, 20), :from_west(50, 50)])
+  expect notation(arranged(tract, "AC B").after(:split, each(0, 2))) == "A C B"
+}
+
 test "the moves reach every arrangement" {
   // A row of n deeds can be cut into k sales in (n - 1 choose k - 1) ways, each with k! orders.
   expect [1, 2, 3, 4, 5, 6].map(count => reachable(row(count)).size) == [1, 3, 11, 49, 261, 1631]

@@ -13,6 +13,11 @@ test "a move reports who gained and lost, and a refused one says why" {
   expect attempt_after(3, [:move(:later)]).notice == "Nobody gained or lost by that."
 }
 
+test "Burke and Chase nest, since the gap between them appears only on measuring" {
+  attempt = attempt_after(7, [:select_next, :select_next, :move(:nest)])
+  expect notation(attempt.arrangement) == "A BC D E"
+}
+
 test "the selection stays with its deed, and steps through the deeds as they're listed" {
   expect attempt_after(1, [:move(:later)]).selected == 0
   expect attempt_after(1, [:move(:later), :select_next]).selected == 2

@@ -54,8 +54,42 @@ test "no arrangement moves a deed wholly outside its own call" {
   expect strays == []
 }
 
+test "the moves reach every order of every way to group neighbors" {
+  expect exercises.map(exercise => reachable(exercise.tract).size)
+    == [3, 11, 49, 11, 49, 49, 212, 261, 261, 1631]
+}
+
+// Returns the parcels from west to east.
+fn parcels_of(tract: Tract, sales: Str) -> List<Text> {
+  parcels = survey.lay_out(tract, arranged(tract, sales)).strip.parcels
+  parcels
+    .sorted_by(parcel => parcel.span.west)
+    .map(parcel => "{tract.deeds[parcel.deed].buyer} {parcel.span}")
+}
+
+test "a subdivision around the chapel shares the ground that's left" {
+  expect parcels_of(exercises[6].tract, "A C BD E") == [
+    "Agnew 0.00 to 80.00",
+    "Baird 80.00 to 140.00",
+    "Chapel 140.00 to 190.00",
+    "Baird 190.00 to 256.67",
+    "Dove 256.67 to 320.00",
+    "Ellis 331.30 to 391.30",
+  ]
+
+  expect parcels_of(exercises[6].tract, "C ABDE") == [
+    "Agnew 0.00 to 71.85",
+    "Baird 71.85 to 140.00",
+    "Chapel 140.00 to 190.00",
+    "Baird 190.00 to 265.56",
+    "Dove 265.56 to 337.41",
+    "Ellis 337.41 to 391.30",
+  ]
+}
+
 test "every order that matches the markers is accepted" {
   expect solutions(exercises[4]).map(notation).sorted() == ["B A CD", "B CD A", "CD B A"]
+  expect solutions(exercises[6]).map(notation).sorted() == ["C AB DE", "C DE AB", "DE C AB"]
 }
 
 test "a boundary that's a hundredth of a foot off doesn't match" {

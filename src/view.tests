@@ -37,9 +37,52 @@ test "the arrows nest deeds into a subdivision and split it again" {
 const to_chapel = "nnnnnn" + down + down
 const to_dove = to_chapel + down
 
+// Returns each row of the sales table as its bracket, its buyer and the ground that's held.
+fn table_rows(screen: Str) -> List<Text> {
+  screen.replace("▶", "").lines().filter(line => line.contains("─ ")).map(line => {
+    words = line.words().list()
+    buyer = (words.find_where(word => word.ends_with("─")) else panic("it has a bracket")) + 1
+    "{words[..buyer + 1].join(" ")} {words[words.size - 2]}"
+  })
+}
+
 test "Baird and Dove share a line, so they nest" {
-  screen = screen_after(to_dove + "e" + right)
-  expect screen.contains("2 ┬─ Baird") and screen.contains("└─ Dove")
+  expect table_rows(screen_after(to_dove + "e" + right)) == [
+    "1 ── Agnew 80.00",
+    "2 ┬─ Baird 160.00",
+    "└─ Dove 80.00",
+    "3 ── Chapel 0.00",
+    "4 ── Ellis 60.00",
+  ]
+}
+
+test "a subdivision around the chapel is bracketed as one, and splits at Dove" {
+  keys = to_chapel + "ee" + down + (down + right).repeat(3)
+  nested = screen_after(keys)
+  expect table_rows(nested) == [
+    "1 ── Chapel 50.00",
+    "2 ┬─ Agnew 71.85",
+    "├─ Baird 143.71",
+    "├─ Dove 71.85",
+    "└─ Ellis 53.89",
+  ]
+  expect ["✗ Iron pin", "✓ Wall corner", "✗ Brass cap"].all(marker => nested.contains(marker))
+
+  split = screen_after(keys + up + left)
+  expect table_rows(split) == [
+    "1 ── Chapel 50.00",
+    "2 ┬─ Agnew 63.33",
+    "└─ Baird 126.67",
+    "3 ┬─ Dove 86.46",
+    "└─ Ellis 64.84",
+  ]
+  expect split.contains("Solved")
+}
+
+test "Agnew and Dove aren't neighbors" {
+  screen = screen_after(to_dove + "ee" + right)
+  expect screen.contains("Only neighbors along the road can be nested.")
+  expect table_rows(screen) == table_rows(screen_after(to_dove + "ee"))
 }
 
 test "the chapel lies inside Baird's deed, so it doesn't nest from above or below" {
