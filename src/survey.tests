@@ -75,13 +75,7 @@ fn model_holders(wordings: [Wording], sale_of: [Size], measured: Size) -> List<S
   holders
 }
 
-test "every hundredth goes where the model puts it" (
-  first: Wording,
-  others: List<Wording>,
-  measured: Measured,
-  moves: List<(Move, u8)>,
-) {
-  wordings = [first] + others.first_items(6)
+fn compare_with_model(wordings: [Wording], measured: Measured, moves: [(Move, u8)]) {
   tract = tract_of(
     0.60,
     Feet.units(measured),
@@ -100,4 +94,29 @@ test "every hundredth goes where the model puts it" (
   strip = lay_out(tract, arrangement).strip
   holders = List.filled_by(measured, at => strip.holder(Feet.units(at)))
   expect holders == model_holders(wordings, arrangement.sale_of, measured)
+}
+
+test "every hundredth goes where the model puts it" (
+  first: Wording,
+  others: List<Wording>,
+  measured: Measured,
+  moves: List<(Move, u8)>,
+) {
+  compare_with_model([first] + others.first_items(6), measured, moves)
+}
+
+type RowWidth = Int where 10 <= it <= 19
+
+// Deeds that are drawn freely often lie inside one another, and so make few large subdivisions.
+test "a row of neighbors is laid out as the model has it" (
+  row: [RowWidth; 6],
+  measured: Measured,
+  nested: List<u8>,
+  moves: List<(Move, u8)>,
+) {
+  wordings: List<Wording> = List.filled_by(6, deed => {
+    if deed < 3 { :west(10 * deed, row[deed]) } else { :east(50 - 10 * deed, row[deed]) }
+  })
+
+  compare_with_model(wordings, measured, nested.map(deed => (Move.nest, deed)) + moves)
 }
