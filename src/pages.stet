@@ -26,6 +26,8 @@ const rules: List<Section> = [
       "Neighboring deeds can be nested into one sale, called a subdivision or a plat. It gets all "
         + "the unsold ground between its outermost lines, and its lots share that in proportion to "
         + "their widths on paper.",
+      "Neighbors meet at a line or overlap in part, on paper. A deed that on paper lies wholly "
+        + "inside another is always sold alone, never nested.",
     ],
   },
   Section {

@@ -138,6 +138,13 @@ test "the arithmetic is for the player's own arrangement, and scrolls to its end
   expect screen_after("lw" + down.repeat(20)).contains("on the line between Ames and Bell")
 }
 
+test "the rules say which deeds nest, and fit in 80 by 24" {
+  rules = screen_after("?").replace("│", "").words().list().join(" ")
+  expect rules.contains("Neighbors meet at a line or overlap in part, on paper.")
+  expect rules.contains("A deed that on paper lies wholly inside another is always sold alone")
+  expect rules.contains("possession and local law.")
+}
+
 test "the board's keys do nothing behind another page" {
   expect screen_after("?").contains("Earlier deeds are satisfied first")
   expect screen_after(each("wlnw", "?ln?", "wln\r", "?ln\x1b")) == screen_after("")
