@@ -83,6 +83,7 @@ pub fn lay_out(tract: Tract, arrangement: Arrangement) -> Survey {
       if sale < next and tract.call(deed).covers(station) { not strip.is_unsold(station) }
     }
 
+    // A deed holds nothing until its sale is made, and then only what that sale calls for.
     invariant every deed, sale in arrangement.sale_of, station: Feet {
       if strip.holds(deed, station) { sale < next and sales[sale].call.covers(station) }
     }
