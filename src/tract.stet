@@ -25,6 +25,31 @@ pub Description is Shown {
 
 fn plain(distance: Feet) -> Text { distance.text().without_trailing_zeros() }
 
+// Reads the words literally. "The west 100 ft" is all the ground within 100 ft of the west corner,
+// and "the east 30" of that is what's left without the west 70.
+spec fn Description.includes(self, frontage: Feet, station: Feet) -> Bool {
+  // The distance from each corner to the far side of the hundredth at `station`.
+  (to_west, to_east) = (station.units + 1, frontage.units - station.units)
+  match self {
+    :from_west(skip, width) => skip.units < to_west <= skip.units + width.units
+    :from_east(skip, width) => skip.units < to_east <= skip.units + width.units
+    :all_but(west, east) => to_west > west.units and to_east > east.units
+  }
+}
+
+spec fn Description.hundredths_stated(self, frontage: Feet) -> Int {
+  match self {
+    :from_west(_, width) | :from_east(_, width) => width.units
+    :all_but(west, east) => frontage.units - west.units - east.units
+  }
+}
+
+// The span has just the ground that the words describe, and is as wide as they say.
+spec fn is_call_of(span: Span, words: Description, frontage: Feet) -> Bool {
+  span.east.units - span.west.units == words.hundredths_stated(frontage)
+    and every station: Feet { span.covers(station) == words.includes(frontage, station) }
+}
+
 // Returns the ground that these words call for in a tract of this frontage.
 fn Description.locate(self, frontage: Feet) -> Span {
   match self {
@@ -43,12 +68,24 @@ pub data Tract {
 } where on_paper > 0 and measured > 0
 
 // Returns the ground that a deed would get if it came first.
-pub fn Tract.call(self, deed: DeedId) -> Span { @deeds[deed].description.locate(@measured) }
+pub fn Tract.call(self, deed: DeedId) -> Span {
+  claim is_call_of(result, @deeds[deed].description, @measured)
+
+  @deeds[deed].description.locate(@measured)
+}
 
 // Returns what it would get if the tract also measured what its papers say.
-pub fn Tract.paper_call(self, deed: DeedId) -> Span { @deeds[deed].description.locate(@on_paper) }
+pub fn Tract.paper_call(self, deed: DeedId) -> Span {
+  claim is_call_of(result, @deeds[deed].description, @on_paper)
 
-pub fn Tract.paper_width(self, deed: DeedId) -> Feet { @paper_call(deed).width() }
+  @deeds[deed].description.locate(@on_paper)
+}
+
+pub fn Tract.paper_width(self, deed: DeedId) -> Feet {
+  claim result.units == max(@deeds[deed].description.hundredths_stated(@on_paper), 0)
+
+  @paper_call(deed).width()
+}
 
 // Returns the ground between the outermost lines of these deeds.
 pub fn Tract.joint_call(self, lots: [DeedId]) -> Span {
@@ -69,12 +106,48 @@ pub fn Tract.joint_call(self, lots: [DeedId]) -> Span {
   joint
 }
 
+spec fn Tract.both_call_for(self, first: DeedId, second: DeedId, station: Feet) -> Bool {
+  require first < second < @deeds.size
+
+  @deeds[first].description.includes(@measured, station)
+    and @deeds[second].description.includes(@measured, station)
+}
+
+// Two of the first `count` deeds call for this hundredth.
+spec fn Tract.is_disputed(self, count: Int, station: Feet) -> Bool {
+  require count <= @deeds.size
+
+  any second in 0..count, first in 0..second { @both_call_for(first, second, station) }
+}
+
+spec fn any_covers(spans: [Span], station: Feet) -> Bool {
+  any span in spans { span.covers(station) }
+}
+
 // Returns the ground that two deeds both call for, once for each such pair.
 pub fn Tract.disputes(self) -> List<Span> {
+  claim every station: Feet {
+    any_covers(result, station) == @is_disputed(@deeds.size, station)
+  }
+
   var disputes = List<Span>()
   for second in 0..@deeds.size {
+    invariant every station: Feet {
+      any_covers(disputes, station) == @is_disputed(second, station)
+    }
+
     for first in 0..second {
+      invariant every station: Feet {
+        any_covers(disputes, station)
+          == (@is_disputed(second, station)
+            or any done in 0..first { @both_call_for(done, second, station) })
+      }
+
       overlap = @call(first).overlap(@call(second))
+      prove every station: Feet {
+        overlap.covers(station) == @both_call_for(first, second, station)
+      }
+
       if not overlap.is_empty() { disputes.push(overlap) }
     }
   }
