@@ -14,6 +14,8 @@ pub type Arrangement {
   calls: List<Span>,  // where each deed lies on the paper frontage
 }
   claim @calls.size == @sale_of.size
+  claim every call in @calls { call.west < call.east }
+  claim every east in 0..@calls.size, west in 0..east { @calls[west].west <= @calls[east].west }
   claim every sale in @sale_of { sale < @sale_count }
   claim every sale in 0..@sale_count { @sale_of.has(sale) }
   // Every subdivision is an unbroken run of neighbors.
@@ -54,6 +56,10 @@ spec fn is_inner(calls: [Span], deed: Int) -> Bool {
   }
 }
 
+spec fn lies_west_of(one: Span, other: Span) -> Bool {
+  one.west < other.west and one.east < other.east
+}
+
 // The two meet at a line or overlap in part.
 spec fn are_neighbors(one: Span, other: Span) -> Bool {
   one.west < other.west <= one.east < other.east or other.west < one.west <= other.east < one.east
@@ -83,6 +89,7 @@ pub fn Refusal.message(self, tract: Tract) -> Text {
 pub fn Arrangement.new(tract: Tract) -> Arrangement {
   claim result.sale_of.size == tract.deeds.size
   claim every deed, call in result.calls { call == tract.paper_call(deed) }
+  claim every deed, sale in result.sale_of { sale == deed }
 
   count = tract.deeds.size
   Arrangement {
@@ -99,6 +106,11 @@ pub fn Arrangement.lots(self, sale: SaleId) -> List<DeedId> {
   }
 
   claim every east in 0..result.size, west in 0..east { result[west] < result[east] }
+
+  // The list's order is the order on paper, for both of a lot's lines.
+  claim every east in 0..result.size, west in 0..east {
+    lies_west_of(@calls[result[west]], @calls[result[east]])
+  }
 
   var lots = List<DeedId>()
   for deed in 0..@sale_of.size {

@@ -102,7 +102,8 @@ test "every hundredth goes where the model puts it" (
   measured: Measured,
   moves: List<(Move, u8)>,
 ) {
-  compare_with_model([first] + others.first_items(6), measured, moves)
+  wordings = ([first] + others.first_items(6)).sorted_by(wording => model_lines(wording, 60).0)
+  compare_with_model(wordings, measured, moves)
 }
 
 type RowWidth = Int where 10 <= it <= 19

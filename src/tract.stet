@@ -61,11 +61,17 @@ fn Description.locate(self, frontage: Feet) -> Span {
 
 pub data Deed { buyer: Text, description: Description }
 
-pub data Tract {
-  on_paper: Feet,
-  measured: Feet,
-  deeds: List<Deed>,  // from west to east, which is how a subdivision lays out its lots
-} where on_paper > 0 and measured > 0
+pub data Tract { on_paper: Feet, measured: Feet, deeds: List<Deed> }
+  where on_paper > 0 and measured > 0 and runs_west_to_east(deeds, on_paper)
+
+// On paper, each deed has some width, and none begins west of one that's listed before it.
+fn runs_west_to_east(deeds: [Deed], on_paper: Feet) -> Bool {
+  every east in 0..deeds.size {
+    call = deeds[east].description.locate(on_paper)
+    call.west < call.east
+      and every west in 0..east { deeds[west].description.locate(on_paper).west <= call.west }
+  }
+}
 
 // Returns the ground that a deed would get if it came first.
 pub fn Tract.call(self, deed: DeedId) -> Span {
@@ -82,7 +88,7 @@ pub fn Tract.paper_call(self, deed: DeedId) -> Span {
 }
 
 pub fn Tract.paper_width(self, deed: DeedId) -> Feet {
-  claim result.units == max(@deeds[deed].description.hundredths_stated(@on_paper), 0)
+  claim result.units == @deeds[deed].description.hundredths_stated(@on_paper) and result > 0
 
   @paper_call(deed).width()
 }

@@ -33,3 +33,20 @@ test "descriptions read as deeds do" {
   expect "{Description.all_but(70, 0)}" == "all but the west 70 ft"
   expect "{Description.all_but(70, 90)}" == "all but west 70 and east 90 ft"
 }
+
+fn is_accepted(descriptions: [Description]) -> Bool {
+  runs_west_to_east(descriptions.map(description => Deed { buyer: "", description }), 100)
+}
+
+test "deeds are listed by their west lines on paper, and a tie may go either way" {
+  expect is_accepted([]) and is_accepted([:from_east(60, 40), :from_west(0.01, 10)])
+  expect not is_accepted([:from_west(0.01, 10), :from_east(60, 40)])
+  expect not is_accepted([:from_west(0, 30), :from_east(0, 30), :all_but(30, 30)])
+  expect is_accepted([:from_west(0, 30), :from_west(0, each(20, 30, 40))])
+}
+
+test "a deed has to describe some ground on paper" {
+  expect is_accepted([:all_but(50, 49.99)])
+  expect not is_accepted([:all_but(50, each(50, 60))])
+  expect not is_accepted([:from_west(10, 0)])
+}
