@@ -22,6 +22,11 @@ pub type Arrangement {
   claim has_no_paper_gaps(@calls, @sale_of)
   claim sells_inner_deeds_alone(@calls, @sale_of)
 
+// The arrangement's copy of the paper calls is this tract's.
+pub spec fn Arrangement.is_for(self, tract: Tract) -> Bool {
+  @calls.size == tract.deeds.size and every deed, call in @calls { call == tract.paper_call(deed) }
+}
+
 // On paper, all of the ground between a sale's outermost lines is in one of its deeds.
 spec fn has_no_paper_gaps(calls: [Span], sale_of: [SaleId]) -> Bool {
   require calls.size == sale_of.size
@@ -87,8 +92,7 @@ pub fn Refusal.message(self, tract: Tract) -> Text {
 
 // Returns the arrangement in which the deeds were sold one at a time, from west to east.
 pub fn Arrangement.new(tract: Tract) -> Arrangement {
-  claim result.sale_of.size == tract.deeds.size
-  claim every deed, call in result.calls { call == tract.paper_call(deed) }
+  claim result.is_for(tract)
   claim every deed, sale in result.sale_of { sale == deed }
 
   count = tract.deeds.size

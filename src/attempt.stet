@@ -16,6 +16,8 @@ pub type Attempt {
   history: List<Arrangement> = [],
   next_hint: Size = 0,
 }
+  claim @arrangement.is_for(@exercise.tract)
+  claim every earlier in @history { earlier.is_for(@exercise.tract) }
 
 pub fn Attempt.new(exercise: Exercise) -> Attempt {
   Attempt { exercise, arrangement: Arrangement.new(exercise.tract) }
@@ -47,6 +49,8 @@ fn Attempt.move_selection(edit self, rows: Int) {
 }
 
 fn Attempt.rearrange(edit self, next: Arrangement) {
+  proved require next.is_for(@exercise.tract)
+
   if next != @arrangement { @history.push(@arrangement) }
   @adopt(next)
 }
@@ -61,6 +65,8 @@ fn Attempt.undo(edit self) {
 
 // Switches to an arrangement, and reports who gained and who lost by it.
 fn Attempt.adopt(edit self, next: Arrangement) {
+  proved require next.is_for(@exercise.tract)
+
   before = @survey().strip
   @arrangement = next
   after = @survey().strip

@@ -18,6 +18,7 @@ pub data Exercise {
 
 // An exercise stores no answer, so the markers alone decide.
 pub fn Exercise.is_solved_by(self, arrangement: Arrangement) -> Bool {
+  proved require arrangement.is_for(@tract)
   claim result == every marker in @markers {
     survey.lay_out(@tract, arrangement).strip.is_boundary(marker.station)
   }

@@ -51,6 +51,7 @@ spec fn is_shared_fairly(strip: Strip, sale: Sale) -> Bool {
 // Satisfies the sales one at a time, from the earliest.
 pub fn lay_out(tract: Tract, arrangement: Arrangement) -> Survey {
   require arrangement.sale_of.size == tract.deeds.size
+  proved require arrangement.is_for(tract)
   claim result.strip.frontage == tract.measured
   claim respects_seniority(result.strip, tract, arrangement.sale_of)
   claim respects_sales(result.strip, result.sales, arrangement.sale_of)

@@ -9,6 +9,8 @@ import ./tract { Tract }
 pub data Section { heading: Text, lines: List<Text> }
 
 pub fn work_out(exercise: Exercise, arrangement: Arrangement) -> List<Section> {
+  proved require arrangement.is_for(exercise.tract)
+
   tract = exercise.tract
   laid_out = survey.lay_out(tract, arrangement)
   sales = List.filled_by(laid_out.sales.size, sale => sale_section(tract, laid_out, sale))
