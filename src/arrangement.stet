@@ -137,9 +137,71 @@ pub type Move =
   | nest     // make one subdivision of the deed's sale and the one before it
   | split    // cut the deed's subdivision in two, west of the deed if there's a lot there
 
+spec fn Move.acts_on(self, sale: Int, selected: Int) -> Bool {
+  match self {
+    :earlier | :nest => selected - 1 <= sale <= selected
+    :later => selected <= sale <= selected + 1
+    :split => sale == selected
+  }
+}
+
+// The reason belongs to this move, and what it tells the player is so.
+spec fn Arrangement.is_true_reason(self, reason: Refusal, move: Move, selected: Int) -> Bool {
+  match reason {
+    :already_first => move is :earlier
+    :already_last => move is :later
+    :already_alone => move is :split
+    :nothing_above => move is :nest and selected == 0
+    :not_neighbors => move is :nest and selected > 0 and every deed, sale in @sale_of {
+      if move.acts_on(sale, selected) { not is_inner(@calls, deed) }
+    }
+    :lies_inside(inner, outer) => move is :nest
+      and inner != outer
+      and max(inner, outer) < @calls.size
+      and move.acts_on(@sale_of[inner], selected)
+      and @calls[outer].west <= @calls[inner].west
+      and @calls[inner].east <= @calls[outer].east
+  }
+}
+
+// On paper, this lot lies east of the cut that a split at `deed` makes. That's the deed's west
+// line, or its east line if it's the westernmost lot of its subdivision.
+spec fn Arrangement.is_east_of_cut(self, lot: Int, deed: Int) -> Bool {
+  require 0 <= lot < @calls.size and 0 <= deed < @calls.size
+
+  if lot != deed { return lies_west_of(@calls[deed], @calls[lot]) }
+  any other, call in @calls {
+    @sale_of[other] == @sale_of[deed] and lies_west_of(call, @calls[deed])
+  }
+}
+
+// The two sales have changed places, each with all of its lots, and no other deed has moved.
+spec fn is_exchange(before: [SaleId], after: [SaleId], one: Int, other: Int) -> Bool {
+  after.size == before.size and every deed, sale in before {
+    after[deed] == if sale == one or sale == other { one + other - sale } else { sale }
+  }
+}
+
 pub fn Arrangement.after(self, move: Move, deed: DeedId) -> Arrangement {
   claim if succeeds {
     result.sale_of.size == @sale_of.size and result.calls == @calls
+  }
+
+  // A sale can always change places with the one before or after it, if there is one.
+  claim if move is :earlier {
+    succeeds == any sale in @sale_of { sale < @sale_of[deed] }
+  }
+
+  claim if move is :later {
+    succeeds == any sale in @sale_of { sale > @sale_of[deed] }
+  }
+
+  claim if move is :earlier and succeeds {
+    is_exchange(@sale_of, result.sale_of, @sale_of[deed], @sale_of[deed] - 1)
+  }
+
+  claim if move is :later and succeeds {
+    is_exchange(@sale_of, result.sale_of, @sale_of[deed], @sale_of[deed] + 1)
   }
 
   // Neighbors can always be nested, unless one has to be sold alone, and nothing else can.
@@ -166,6 +228,26 @@ pub fn Arrangement.after(self, move: Move, deed: DeedId) -> Arrangement {
   }
 
   claim if move is :split and succeeds { result.sale_count == @sale_count + 1 }
+
+  // The lots west of the cut keep the subdivision's place, and the rest are the very next sale.
+  claim if move is :split and succeeds {
+    every lot, its_sale in @sale_of {
+      if its_sale == @sale_of[deed] {
+        result.sale_of[lot] == if @is_east_of_cut(lot, deed) { its_sale + 1 } else { its_sale }
+      }
+    }
+  }
+
+  // No move parts, joins or reorders two deeds, unless it acts on the sales of both.
+  claim if succeeds {
+    every one, first in @sale_of, other, second in @sale_of {
+      if not (move.acts_on(first, @sale_of[deed]) and move.acts_on(second, @sale_of[deed])) {
+        (result.sale_of[one] < result.sale_of[other]) == (first < second)
+      }
+    }
+  }
+
+  claim if fails Refusal(reason) { @is_true_reason(reason, move, @sale_of[deed]) }
 
   sale = @sale_of[deed]
   match move {
