@@ -22,6 +22,12 @@ pub type Strip {
   }
   claim every parcel in @parcels { parcel.span.west < parcel.span.east }
   claim every gap in @gaps { gap.west < gap.east }
+  claim are_apart_in_order(@gaps)
+
+// Each gap is east of those before it, and doesn't even touch them.
+spec fn are_apart_in_order(gaps: [Span]) -> Bool {
+  every east in 0..gaps.size, west in 0..east { gaps[west].east < gaps[east].west }
+}
 
 spec fn width_of(span: Span) -> Int { span.east.units - span.west.units }
 
@@ -114,6 +120,16 @@ pub fn Strip.grant(edit self, deed: DeedId, call: Span, amount: Feet) {
     }
   }
 
+  // All that's left of the call lies east of what was granted.
+  claim every given: Feet, left: Feet {
+    if @holds(deed, given)
+        and not (old self).holds(deed, given)
+        and call.covers(left)
+        and @is_unsold(left) {
+      given < left
+    }
+  }
+
   (granted, remaining) = carve(@gaps, deed, call, amount)
   @parcels += granted
   @gaps = remaining
@@ -123,12 +139,20 @@ pub fn Strip.grant(edit self, deed: DeedId, call: Span, amount: Feet) {
 fn carve(gaps: [Span], deed: DeedId, call: Span, amount: Feet) -> (List<Parcel>, List<Span>) {
   proved require 0 <= amount.units <= width_within(gaps, call)
   proved require every gap in gaps { gap.west < gap.east }
+  proved require are_apart_in_order(gaps)
   claim is_carving(gaps, deed, call, amount.units, result.0, result.1)
+  claim are_apart_in_order(result.1) and is_westernmost(result.0, result.1, call)
 
   var granted = List<Parcel>(), remaining = List<Span>(), due = amount
   for index, gap in gaps {
     invariant 0 <= due.units <= width_within(gaps[index..], call)
     invariant is_carving(gaps[..index], deed, call, amount.units - due.units, granted, remaining)
+    invariant are_apart_in_order(remaining) and is_westernmost(granted, remaining, call)
+    invariant every done in remaining, next in index..gaps.size { done.east < gaps[next].west }
+    invariant every done in granted, next in index..gaps.size { done.span.east < gaps[next].west }
+    invariant if due > 0 {
+      every done in remaining { not overlaps(done, call) }
+    }
 
     available = gap.overlap(call)
     width = min(available.width(), due)
@@ -145,6 +169,16 @@ fn carve(gaps: [Span], deed: DeedId, call: Span, amount: Feet) -> (List<Parcel>,
   }
 
   (granted, remaining)
+}
+
+spec fn overlaps(gap: Span, call: Span) -> Bool {
+  max(gap.west.units, call.west.units) < min(gap.east.units, call.east.units)
+}
+
+spec fn is_westernmost(granted: [Parcel], remaining: [Span], call: Span) -> Bool {
+  every parcel in granted, gap in remaining {
+    if overlaps(gap, call) { parcel.span.east <= gap.west }
+  }
 }
 
 spec fn is_carving(

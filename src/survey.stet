@@ -48,6 +48,13 @@ spec fn is_shared_fairly(strip: Strip, sale: Sale) -> Bool {
     }
 }
 
+// All of one deed's ground is west of all of the other's.
+spec fn lies_west_of(strip: Strip, one: DeedId, other: DeedId) -> Bool {
+  every west: Feet, east: Feet {
+    if strip.holds(one, west) and strip.holds(other, east) { west < east }
+  }
+}
+
 // Satisfies the sales one at a time, from the earliest.
 pub fn lay_out(tract: Tract, arrangement: Arrangement) -> Survey {
   require arrangement.sale_of.size == tract.deeds.size
@@ -66,6 +73,13 @@ pub fn lay_out(tract: Tract, arrangement: Arrangement) -> Survey {
 
   claim every deed, sale in arrangement.sale_of, station: Feet {
     if result.strip.holds(deed, station) { result.sales[sale].call.covers(station) }
+  }
+
+  // A subdivision's lots lie on the ground in the order that they have on paper.
+  claim every one, sale in arrangement.sale_of, other, its_sale in arrangement.sale_of {
+    if sale == its_sale and tract.paper_call(one).west < tract.paper_call(other).west {
+      lies_west_of(result.strip, one, other)
+    }
   }
 
   var strip = Strip.new(tract.measured), sales = List<Sale>()
@@ -93,6 +107,10 @@ pub fn lay_out(tract: Tract, arrangement: Arrangement) -> Survey {
       if sale >= next { strip.hundredths_held(deed) == 0 }
     }
 
+    invariant every one, sale in arrangement.sale_of, other, its_sale in arrangement.sale_of {
+      if sale == its_sale and one < other { lies_west_of(strip, one, other) }
+    }
+
     sales.push(sell(edit strip, tract, arrangement.lots(next)))
   }
 
@@ -110,6 +128,7 @@ spec fn is_sale_of(sale: Sale, tract: Tract, lots: [DeedId]) -> Bool {
 fn sell(edit strip: Strip, tract: Tract, lots: [DeedId]) -> Sale {
   proved require every east in 0..lots.size, west in 0..east { lots[west] < lots[east] }
   proved require every lot in lots { strip.hundredths_held(lot) == 0 }
+  proved require every lot in lots, station: Feet { not strip.holds(lot, station) }
   claim strip.frontage == old strip.frontage
   claim is_sale_of(result, tract, lots) and is_shared_fairly(strip, result)
   claim every lot in lots {
@@ -134,6 +153,8 @@ fn sell(edit strip: Strip, tract: Tract, lots: [DeedId]) -> Sale {
     }
   }
 
+  claim every east in 0..lots.size, west in 0..east { lies_west_of(strip, lots[west], lots[east]) }
+
   call = tract.joint_call(lots)
   available = strip.width_unsold(call)
   paper_widths = lots.map(lot => tract.paper_width(lot))
@@ -142,6 +163,15 @@ fn sell(edit strip: Strip, tract: Tract, lots: [DeedId]) -> Sale {
     invariant strip.hundredths_unsold(call) == shares[index..].sum().units
     invariant every at, each_lot in lots {
       strip.hundredths_held(each_lot) == if at < index { shares[at].units } else { 0 }
+    }
+
+    invariant every at in index..lots.size, station: Feet { not strip.holds(lots[at], station) }
+    invariant every at in 0..index, held: Feet, left: Feet {
+      if strip.holds(lots[at], held) and call.covers(left) and strip.is_unsold(left) { held < left }
+    }
+
+    invariant every east in 0..index, west in 0..east {
+      lies_west_of(strip, lots[west], lots[east])
     }
 
     strip.grant(lot, call, shares[index])
