@@ -5,9 +5,7 @@ import ./ground { Feet }
 // up.
 fn proportion(available: Feet, part: Feet, whole: Feet) -> Feet {
   require available >= 0 and part >= 0 and whole > 0
-  claim -whole.units
-    < 2 * (result.units * whole.units - available.units * part.units)
-    <= whole.units
+  claim is_rounded(result, available, part, whole)
 
   available.mul_div(part.units, whole.units, :half_up) else panic("a share fits as its whole does")
 }
@@ -19,14 +17,17 @@ pub fn prorate(available: Feet, widths: [Feet]) -> List<Feet> {
   claim result.size == widths.size and result.sum() == available
   claim every share in result { share >= 0 }
   claim every lot, share in result { is_fair(share, available, widths[lot], widths.sum()) }
+  claim has_rounded_lines(result, available, widths)
 
   whole = widths.sum()
   var shares = List<Feet>(), paper_line: Feet = 0, ground_line: Feet = 0
   for lot, width in widths {
     invariant paper_line == widths[..lot].sum() and ground_line == shares.sum()
-    invariant -whole.units
-      < 2 * (ground_line.units * whole.units - available.units * paper_line.units)
-      <= whole.units
+    invariant is_rounded(ground_line, available, paper_line, whole)
+    invariant shares.size == lot
+    invariant every count in 1..=lot {
+      is_rounded(shares[..count].sum(), available, widths[..count].sum(), whole)
+    }
 
     paper_line += width
     next_line = proportion(available, paper_line, whole)
@@ -40,6 +41,18 @@ pub fn prorate(available: Feet, widths: [Feet]) -> List<Feet> {
 // `share` is less than a hundredth of a foot away from `available` × `width` ÷ `whole`.
 pub spec fn is_fair(share: Feet, available: Feet, width: Feet, whole: Feet) -> Bool {
   -whole.units < share.units * whole.units - available.units * width.units < whole.units
+}
+
+// The line after each lot is on the hundredth nearest its exact place, and a half goes east. So
+// the lots' small errors never build up along the road.
+pub spec fn has_rounded_lines(shares: [Feet], available: Feet, widths: [Feet]) -> Bool {
+  shares.size == widths.size and every count in 1..=shares.size {
+    is_rounded(shares[..count].sum(), available, widths[..count].sum(), widths.sum())
+  }
+}
+
+spec fn is_rounded(line: Feet, available: Feet, part: Feet, whole: Feet) -> Bool {
+  -whole.units < 2 * (line.units * whole.units - available.units * part.units) <= whole.units
 }
 
 test "a shortage or a surplus is shared by width" {
