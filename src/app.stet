@@ -17,9 +17,16 @@ pub fn App.new() -> App {
 
 pub fn App.attempt(self) -> read Attempt { @attempts[@current] }
 
-pub fn App.apply(edit self, action: Action) { @attempts[@current].apply(action) }
+pub fn App.apply(edit self, action: Action) {
+  claim @current == old @current
+  claim @attempts.without(@current) == (old @attempts).without(@current)
+
+  @attempts[@current].apply(action)
+}
 
 // Goes forward or back by this many exercises, and wraps around at each end of the course.
 pub fn App.change_exercise(edit self, step: Int) {
+  claim @attempts == old @attempts
+
   @current = (@current + step).floor_mod(@attempts.size)
 }

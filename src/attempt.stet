@@ -25,9 +25,47 @@ pub fn Attempt.new(exercise: Exercise) -> Attempt {
 
 pub fn Attempt.survey(self) -> Survey { survey.lay_out(@exercise.tract, @arrangement) }
 
-pub fn Attempt.is_solved(self) -> Bool { @exercise.is_solved_by(@arrangement) }
+pub fn Attempt.is_solved(self) -> Bool {
+  claim result == every marker in @exercise.markers { @survey().strip.is_boundary(marker.station) }
+
+  @exercise.is_solved_by(@arrangement)
+}
 
 pub fn Attempt.apply(edit self, action: Action) {
+  claim @exercise == old @exercise
+
+  // A move does just what the arrangement's rules say, and a refused one changes nothing.
+  claim if action is :move(move) {
+    @selected == old @selected
+      and if (old @arrangement).after(move, @selected) returns next {
+        @arrangement == next
+      } else {
+        @arrangement == old @arrangement
+      }
+  }
+
+  claim if action is :restart { @arrangement == Arrangement.new(@exercise.tract) }
+  claim if action is :select_previous | :select_next | :hint { @arrangement == old @arrangement }
+
+  // Each change can be undone, and undo takes back exactly the latest.
+  claim if action is not :undo {
+    @history
+      == if @arrangement == old @arrangement {
+        old @history
+      } else {
+        old @history + [old @arrangement]
+      }
+  }
+
+  claim if action is :undo {
+    @history + [@arrangement]
+      == if (old @history).is_empty() { [old @arrangement] } else { old @history }
+  }
+
+  // Reaching a solution earns the check mark. Nothing else does, and nothing takes it away.
+  claim if old @was_solved or (@arrangement != old @arrangement and @is_solved()) { @was_solved }
+  claim if @was_solved { old @was_solved or @is_solved() }
+
   @notice = ""
   match action {
     :select_previous => @move_selection(-1)
