@@ -9,9 +9,19 @@ import ./ground { Feet }
 const min_spacing = 3
 
 pub type Scale { landmarks: List<Feet>, columns: List<Int> }
+  claim @columns.size == @landmarks.size
+  claim every east in 0..@landmarks.size, west in 0..east {
+    @landmarks[west] < @landmarks[east] and @columns[west] + 1 < @columns[east]
+  }
 
 // Returns none if `width` columns can't keep the landmarks apart.
 pub fn Scale.fit(exercise: Exercise, width: Size) -> Scale? {
+  claim if result is some(scale) {
+    every marker in exercise.markers {
+      if marker.station <= exercise.tract.measured { scale.landmarks.has(marker.station) }
+    }
+  }
+
   tract = exercise.tract
   var landmarks: List<Feet> = [0, tract.measured]
   for marker in exercise.markers { landmarks.push(marker.station) }
@@ -30,6 +40,11 @@ pub fn Scale.fit(exercise: Exercise, width: Size) -> Scale? {
 
 // Only a landmark itself gets its column, so a line that misses a marker is never drawn on it.
 pub fn Scale.column(self, station: Feet) -> Int {
+  claim every index, landmark in @landmarks {
+    (result < @columns[index]) == (station < landmark)
+      and (result > @columns[index]) == (station > landmark)
+  }
+
   west = @landmarks.find_last_where(landmark => landmark <= station)
     else panic("the station is in the tract")
   if @landmarks[west] == station { return @columns[west] }
