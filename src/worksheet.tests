@@ -1,5 +1,6 @@
 import ./course { exercises }
 import ./helpers { arranged, reachable }
+import ./strip { Parcel }
 
 test "a later deed's steps take off what the earlier one holds" {
   sections = work_out(exercises[0], arranged(exercises[0].tract, "B A"))
@@ -95,4 +96,117 @@ test "for every arrangement, each sum is right and the steps lead to what's on t
       }
     }
   }
+}
+
+fn figures(text: Str) -> List<Feet> {
+  text.words().filter_map(word => Feet.read(word.trim_chars(ascii_set("():,"))))
+}
+
+// Reads "a to b", where either line may be the answer to a subtraction.
+fn read_span(text: Str) -> Span {
+  (west, some(east)) = text.cut_text(" to ") else panic("{text} isn't a span")
+  Span {
+    west: figures(west).last() else panic("{text} has no west line"),
+    east: figures(east).last() else panic("{text} has no east line"),
+  }
+}
+
+// Reads the pieces in a buyer's "gets" line, and checks that they add up to the width that it
+// gives.
+fn pieces_granted(steps: [Text], buyer: Str) -> List<Span> {
+  [step] =
+    steps.filter(line => line.starts_with("{buyer} gets ")) else panic("{buyer} needs one line")
+  (amount, places) = step.cut(':')
+  pieces = places.map(listed => listed.split(',').map(read_span)) else []
+  expect figures(amount).last() == pieces.sum(piece => piece.east - piece.west)
+  pieces
+}
+
+// Checks a sale's lines, and the ground that it loses to the parcels printed before it.
+fn check_call(steps: [Text], tract: Tract, lots: [DeedId], earlier: [Parcel]) {
+  calls = steps.filter(step => step.starts_with("  from ")).map(step => read_span(step))
+  expect calls == lots.map(lot => tract.call(lot))
+
+  call = tract.joint_call(lots)
+  expect steps.any(step => step.starts_with("Width called for: {call.east} - {call.west} ="))
+
+  var left = call.width(), losses = List<Text>()
+  for parcel in earlier {
+    (holder, lost) = (tract.deeds[parcel.deed].buyer, parcel.span.overlap(call))
+    if lost.is_empty() { continue }
+    losses.push("{holder} already holds {lost}: {left} - {lost.width()} = {left - lost.width()}")
+    left -= lost.width()
+  }
+
+  expect steps.filter(step => step.contains("already holds")) == losses
+}
+
+test "for every arrangement, the stations that are printed are those on the ground" {
+  set_time_limit(120s)
+  exercise = exercises[each(0..exercises.size)]
+  tract = exercise.tract
+  for arrangement in reachable(tract) {
+    sections = work_out(exercise, arrangement)
+    var printed = List<Parcel>()
+    for sale in 0..arrangement.sale_count {
+      (steps, lots) = (sections[sale + 1].lines, arrangement.lots(sale))
+      check_call(steps, tract, lots, printed)
+      for deed in lots {
+        printed += pieces_granted(steps, tract.deeds[deed].buyer).map(span => Parcel { deed, span })
+      }
+    }
+
+    strip = survey.lay_out(tract, arrangement).strip
+    expect printed == strip.parcels
+
+    [errors, totals, _] = sections[arrangement.sale_count + 1..] else panic("three sections follow")
+    gaps = totals.lines.filter(line => line.starts_with("Unsold gap")).map(line => figures(line))
+    expect gaps.map(gap => Span { west: gap[1], east: gap[0] }) == strip.gaps
+    for id, deed in tract.deeds {
+      held = strip.width_held(id)
+      expect errors.lines[id].starts_with("{deed.buyer}: {held} - {tract.paper_width(id)} =")
+      expect figures(totals.lines[0])[id] == held
+    }
+  }
+}
+
+// Says where a marker stands, going by the parcels' own lines.
+fn expected_finding(station: Feet, tract: Tract, parcels: [Parcel]) -> Text {
+  var west = "unsold ground", east = "unsold ground", nearest = parcels[0].span.west
+  for parcel in parcels {
+    if parcel.span.east == station { west = tract.deeds[parcel.deed].buyer }
+    if parcel.span.west == station { east = tract.deeds[parcel.deed].buyer }
+    for line in [parcel.span.west, parcel.span.east] {
+      if (line - station).abs() < (nearest - station).abs() { nearest = line }
+    }
+  }
+
+  if nearest < station {
+    return "the nearest line is {station - nearest} ft to the west"
+  }
+
+  if nearest > station {
+    return "the nearest line is {nearest - station} ft to the east"
+  }
+
+  "on the line between {west} and {east}"
+}
+
+test "for every arrangement, each marker's finding is right" {
+  set_time_limit(120s)
+  exercise = exercises[each(0..exercises.size)]
+  for arrangement in reachable(exercise.tract) {
+    strip = survey.lay_out(exercise.tract, arrangement).strip
+    for marker in exercise.markers {
+      expect finding(marker, exercise.tract, strip)
+        == expected_finding(marker.station, exercise.tract, strip.parcels)
+    }
+  }
+}
+
+test "the tract's error is named a shortage, a surplus or no error" {
+  verdicts = exercises[..3].map(exercise => tract_section(exercise.tract).lines[0])
+  expect verdicts[0].ends_with(": 188.40 - 200.00 = -11.60 ft, a shortage")
+  expect verdicts[1].ends_with(": 309.60 - 300.00 = 9.60 ft, a surplus")
+  expect verdicts[2].ends_with(": 330.00 - 330.00 = 0.00 ft, no error")
 }
