@@ -4,6 +4,7 @@ import ./arrangement { Move, SaleId }
 import ./attempt { Action }
 import ./course { exercises }
 import ./helpers { reachable }
+import ./scale { Scale }
 import ./view
 
 // Calls `visit` after each action that's open to the player in this exercise, and after undoing it.
@@ -81,4 +82,110 @@ test "every notice fits in 80 by 24, whether or not the exercise is solved" {
   for notice in ["Hint 1", "Hint 2", "Shifted", "That sale is already"] {
     expect checked.any(((is_solved, text)) => is_solved and text.starts_with(notice))
   }
+}
+
+// Builds the table from where the deeds lie on paper, and not from their order in the list.
+fn expected_table(attempt: Attempt) -> List<Text> {
+  (tract, strip) = (attempt.exercise.tract, attempt.survey().strip)
+  deeds = List.filled_by(tract.deeds.size, id => id).sorted_by(id => tract.paper_call(id).west)
+  var rows = List<Text>()
+  for sale in 0..attempt.arrangement.sale_count {
+    lots = deeds.filter(id => attempt.arrangement.sale_of[id] == sale)
+    for index, id in lots {
+      pointer = if id == attempt.selected { "▶ " } else { "" }
+      bracket = match (index, lots.size - index) {
+        (0, 1) => "{sale + 1} ──"
+        (0, _) => "{sale + 1} ┬─"
+        (_, 1) => "└─"
+        else => "├─"
+      }
+
+      (deed, on_paper, held) = (tract.deeds[id], tract.paper_width(id), strip.width_held(id))
+      error = "{if held > on_paper { "+" } else { "" }}{held - on_paper}"
+      rows.push("{pointer}{bracket} {deed.buyer} {deed.description} {on_paper} {held} {error}")
+    }
+  }
+
+  rows
+}
+
+fn check_table_and_markers(lines: [Str], attempt: Attempt) {
+  rows = lines.map(single_spaced)
+  expect rows.filter(row => row.contains("─ ")) == expected_table(attempt)
+
+  strip = attempt.survey().strip
+  for marker in attempt.exercise.markers {
+    mark = if strip.has_boundary(marker.station) { "✓" } else { "✗" }
+    finding = worksheet.finding(marker, attempt.exercise.tract, strip)
+    expect rows.has("{mark} {marker.name} at {marker.station}: {finding}")
+  }
+}
+
+const map_columns = List.filled_by(78, column => column)
+
+fn columns_showing(row: [Char], symbol: Char) -> List<Int> {
+  map_columns.filter(column => row[column] == symbol)
+}
+
+fn columns_within(spans: [ground.Span], scale: Scale) -> List<Int> {
+  ends = spans
+    .filter(span => not span.is_empty())
+    .map(span => (scale.column(span.west), scale.column(span.east)))
+  map_columns.filter(column => ends.any(((west, east)) => west <= column < east))
+}
+
+fn text_of(cells: [Char]) -> Text { cells.map(cell => "{cell}").join("") }
+
+// A plot shows its name and its width where they fit, and otherwise just an initial, or nothing.
+fn check_plot(names: [Char], widths: [Char], scale: Scale, span: ground.Span, name: Str) {
+  (from, to) = (scale.column(span.west) + 1, scale.column(span.east))
+  (blank, width) = (if name == "gap" { "·" } else { " " }, span.width().text())
+  expect text_of(names[from..to]).replace(blank, "")
+    == ([name, name[..1]].first_where(label => label.size <= to - from) else "")
+  expect text_of(widths[from..to]).replace(blank, "")
+    == if width.size <= to - from { width } else { "" }
+}
+
+fn check_map(lines: [Str], attempt: Attempt) {
+  top = lines.find_where(line => line.contains("▼")) else panic("the map has a marker")
+  rows = lines[top..top + 6].map(line => line.pad_end(80)[1..].char_list())
+  [markers, names, widths, shading, _road, underline] = rows else panic("that's six rows")
+
+  (tract, survey) = (attempt.exercise.tract, attempt.survey())
+  scale = Scale.fit(attempt.exercise, map_columns.size) else panic("the exercise fits")
+  for marker in attempt.exercise.markers {
+    expect text_of(markers[scale.column(marker.station)..]).starts_with("▼{marker.station}")
+  }
+
+  (parcels, gaps) = (survey.strip.parcels, survey.strip.gaps)
+  for gap in gaps { check_plot(names, widths, scale, gap, "gap") }
+  for parcel in parcels {
+    check_plot(names, widths, scale, parcel.span, tract.deeds[parcel.deed].buyer)
+  }
+
+  stations = parcels.map(parcel => parcel.span.west) + gaps.map(gap => gap.west) + [tract.measured]
+  boundaries = stations.sorted().map(station => scale.column(station))
+  for row in [names, widths, shading] { expect columns_showing(row, '│') == boundaries }
+  expect columns_showing(shading, '▒')
+    == columns_within(tract.disputes(), scale).filter(column => not boundaries.has(column))
+
+  sale = survey.sales[attempt.arrangement.sale_of[attempt.selected]]
+  own = parcels.filter(parcel => sale.lots.has(parcel.deed))
+  won = columns_within(own.map(parcel => parcel.span), scale)
+  expect columns_showing(underline, '━') == won
+  expect columns_showing(underline, '×')
+    == columns_within([sale.call], scale).filter(column => not won.has(column))
+}
+
+test "for every arrangement, the map, the table and the markers show what's on the ground" {
+  set_time_limit(120s)
+  var checked = Set<List<SaleId>>()
+  play_everything(each(0..exercises.size), app => {
+    if checked.has(app.attempt().arrangement.sale_of) { return }
+    checked.add(app.attempt().arrangement.sale_of)
+
+    screen = screen_of(app)
+    check_table_and_markers(screen.lines(), app.attempt())
+    check_map(screen.lines(), app.attempt())
+  })
 }

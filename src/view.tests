@@ -119,6 +119,11 @@ test "the map shows a boundary shift across the disputed ground to the marker" {
   ]
 }
 
+test "the road's caption gives a surplus, or says that there's no error" {
+  expect screen_after("n").contains("Orchard Lane: 300.00 ft on paper, 309.60 measured, 9.60 over")
+  expect screen_after("nn").contains("330.00 ft on paper, 330.00 measured, no error")
+}
+
 test "a window that's too small says so" {
   expect screen_after("", size: each((79, 24), (80, 23))).contains("Enlarge")
   expect not screen_after("").contains("Enlarge")
