@@ -93,6 +93,28 @@ test "the chapel lies inside Baird's deed, so it doesn't nest from above or belo
   expect screen_after(keys + "u").contains("There's nothing to undo.")
 }
 
+// Selects the next deed, and nests it with the sale above.
+const nest_next = down + right
+
+const solving_keys: List<Text> = [
+  "l",
+  "ll" + up + "e",
+  "ll" + up + "e",
+  nest_next + nest_next,
+  "l" + down + nest_next,
+  nest_next + nest_next + "l",
+  nest_next + "l" + down + nest_next,
+  nest_next + down + nest_next + "l",
+  nest_next + "l" + down + nest_next + "ee",
+  down + nest_next + nest_next + down + nest_next + "e",
+]
+
+test "the whole course can be solved with the keys, in one sitting" {
+  count = each(1..=App.new().attempts.size)
+  screen = screen_after(solving_keys[..count].join("n"))
+  expect screen.contains("Solved") and screen.lines()[0].count("✓") == count
+}
+
 test "each exercise keeps its arrangement and its check mark" {
   expect screen_after("ln").contains("More or Less") and screen_after("ln").contains("✓  2  3")
   expect screen_after("lnp").contains("Solved")
