@@ -170,6 +170,27 @@ test "for every arrangement, the stations that are printed are those on the grou
   }
 }
 
+test "for every arrangement, each step names its own buyer and quotes that deed's figures" {
+  set_time_limit(120s)
+  exercise = exercises[each(0..exercises.size)]
+  tract = exercise.tract
+  for arrangement in reachable(tract) {
+    sections = work_out(exercise, arrangement)
+    for id, sale in survey.lay_out(tract, arrangement).sales {
+      steps = sections[id + 1].lines
+      whole = sale.lots.sum(lot => tract.paper_width(lot))
+      for index, lot in sale.lots {
+        deed = tract.deeds[lot]
+        expect steps[2 * index] == "{deed.buyer} calls for {deed.description}:"
+
+        part = sale.lots[..index + 1].sum(west => tract.paper_width(west))
+        prorated = "  through {deed.buyer}, {part} × {sale.available} ÷ {whole} ="
+        expect steps.any(step => step.starts_with(prorated)) == (sale.lots.size > 1)
+      }
+    }
+  }
+}
+
 // Says where a marker stands, going by the parcels' own lines.
 fn expected_finding(station: Feet, tract: Tract, parcels: [Parcel]) -> Text {
   var west = "unsold ground", east = "unsold ground", nearest = parcels[0].span.west
@@ -197,10 +218,11 @@ test "for every arrangement, each marker's finding is right" {
   exercise = exercises[each(0..exercises.size)]
   for arrangement in reachable(exercise.tract) {
     strip = survey.lay_out(exercise.tract, arrangement).strip
-    for marker in exercise.markers {
-      expect finding(marker, exercise.tract, strip)
-        == expected_finding(marker.station, exercise.tract, strip.parcels)
-    }
+    sections = work_out(exercise, arrangement)
+    expect sections[sections.size - 1].lines == exercise.markers.map(marker => {
+      found = expected_finding(marker.station, exercise.tract, strip.parcels)
+      "{marker.name} at {marker.station}: {found}"
+    })
   }
 }
 
