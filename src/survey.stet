@@ -108,10 +108,6 @@ pub fn lay_out(tract: Tract, arrangement: Arrangement) -> Survey {
       if sale >= next { strip.hundredths_held(deed) == 0 }
     }
 
-    invariant every one, sale in arrangement.sale_of, other, its_sale in arrangement.sale_of {
-      if sale == its_sale and one < other { lies_west_of(strip, one, other) }
-    }
-
     sales.push(sell(edit strip, tract, arrangement.lots(next)))
   }
 

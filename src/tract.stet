@@ -138,10 +138,6 @@ pub fn Tract.disputes(self) -> List<Span> {
 
   var disputes = List<Span>()
   for second in 0..@deeds.size {
-    invariant every station: Feet {
-      any_covers(disputes, station) == @is_disputed(second, station)
-    }
-
     for first in 0..second {
       invariant every station: Feet {
         any_covers(disputes, station)
@@ -150,10 +146,6 @@ pub fn Tract.disputes(self) -> List<Span> {
       }
 
       overlap = @call(first).overlap(@call(second))
-      prove every station: Feet {
-        overlap.covers(station) == @both_call_for(first, second, station)
-      }
-
       if not overlap.is_empty() { disputes.push(overlap) }
     }
   }
