@@ -19,6 +19,10 @@
    are neighbors when they meet at a line or overlap in part on paper, whatever the tract measures.
 9. A deed that on paper lies wholly inside another is always sold alone.
 10. In no arrangement of any exercise does a deed that holds ground lie wholly outside its own call.
+11. A tract lists its deeds by their west lines on paper, with ties in either order, and each has some
+    width on paper. A subdivision's lots keep that order on the ground and in the table.
+12. A move leaves the other sales' lots and order alone, and a refused one rearranges nothing.
+13. At 80 by 24, no part of an exercise's screen is cut off.
 
 ## Other rules
 - A subdivision calls for everything between its outermost lines.
