@@ -93,6 +93,16 @@ test "the chapel lies inside Baird's deed, so it doesn't nest from above or belo
   expect screen_after(keys + "u").contains("There's nothing to undo.")
 }
 
+test "the earliest sale points to the one below only if that can be nested" {
+  expect screen_after("nnn" + right).contains("Select the one below, and nest that.")
+
+  // There's no sale below, or it isn't a neighbor, or it's the chapel's.
+  screen =
+    screen_after(each(down + right, "nnn" + down + "l" + up + up, to_chapel + "e" + up) + right)
+  expect screen.contains("There's no sale above to nest with.")
+  expect not screen.contains("Select the one below")
+}
+
 // Selects the next deed, and nests it with the sale above.
 const nest_next = down + right
 
