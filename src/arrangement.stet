@@ -145,13 +145,24 @@ spec fn Move.acts_on(self, sale: Int, selected: Int) -> Bool {
   }
 }
 
+// This sale and the one above it have a pair of neighbors, and neither has to be sold alone.
+spec fn Arrangement.can_nest(self, sale: Int) -> Bool {
+  any lot in 0..@calls.size, above in 0..@calls.size {
+    @sale_of[lot] == sale
+      and @sale_of[above] == sale - 1
+      and are_neighbors(@calls[lot], @calls[above])
+      and not is_inner(@calls, lot)
+      and not is_inner(@calls, above)
+  }
+}
+
 // The reason belongs to this move, and what it tells the player is so.
 spec fn Arrangement.is_true_reason(self, reason: Refusal, move: Move, selected: Int) -> Bool {
   match reason {
     :already_first => move is :earlier
     :already_last => move is :later
     :already_alone => move is :split
-    :nothing_above => move is :nest and selected == 0
+    :nothing_above => move is :nest and selected == 0 and @can_nest(1)
     :not_neighbors => move is :nest and selected > 0 and every deed, sale in @sale_of {
       if move.acts_on(sale, selected) { not is_inner(@calls, deed) }
     }
@@ -205,15 +216,7 @@ pub fn Arrangement.after(self, move: Move, deed: DeedId) -> Arrangement {
   }
 
   // Neighbors can always be nested, unless one has to be sold alone, and nothing else can.
-  claim if move is :nest {
-    succeeds == any lot in 0..@calls.size, above in 0..@calls.size {
-      @sale_of[lot] == @sale_of[deed]
-        and @sale_of[above] == @sale_of[deed] - 1
-        and are_neighbors(@calls[lot], @calls[above])
-        and not is_inner(@calls, lot)
-        and not is_inner(@calls, above)
-    }
-  }
+  claim if move is :nest { succeeds == @can_nest(@sale_of[deed]) }
 
   claim if move is :nest and succeeds {
     every lot, its_sale in @sale_of {

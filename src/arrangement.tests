@@ -1,3 +1,4 @@
+import ./course { exercises }
 import ./ground { Feet }
 import ./helpers { arranged, notation, reachable, tract_of }
 
@@ -53,4 +54,45 @@ test "a subdivision that surrounds a deed splits from either side of it" {
 test "the moves reach every arrangement" {
   // A row of n deeds can be cut into k sales in (n - 1 choose k - 1) ways, each with k! orders.
   expect [1, 2, 3, 4, 5, 6].map(count => reachable(row(count)).size) == [1, 3, 11, 49, 261, 1631]
+}
+
+// Returns whether the deed's sale nests once it has been moved to the right place in the order.
+fn nests_somewhere(arrangement: Arrangement, deed: DeedId) -> Bool {
+  var moved = arrangement
+  while moved.sale_of[deed] > 0 { moved = moved.after(:earlier, deed) }
+  loop {
+    moved = moved.after(:later, deed) catch _ { return false }
+    if nests(moved, deed) { return true }
+  }
+}
+
+fn nests(arrangement: Arrangement, deed: DeedId) -> Bool {
+  _ = arrangement.after(:nest, deed) catch _ { return false }
+  true
+}
+
+// A refusal's first sentence is its reason, and any other is advice.
+fn check_advice(message: Str, arrangement: Arrangement, deed: DeedId) {
+  (_, some(advice)) = message.cut_text(". ") else return
+  match advice {
+    "Select the one below, and nest that." => {
+      below = arrangement.lots(arrangement.sale_of[deed] + 1)
+      expect below.size > 0 and below.all(lot => nests(arrangement, lot))
+    }
+    "Move this sale below one." => expect nests_somewhere(arrangement, deed)
+    else => panic("this test doesn't know how to follow {advice}")
+  }
+}
+
+test "in every arrangement of every exercise, a refusal's advice works" {
+  tract = exercises[each(0..exercises.size)].tract
+  for arrangement in reachable(tract) {
+    for deed in 0..tract.deeds.size {
+      for move in Move.all {
+        _ = arrangement.after(move, deed) catch refusal {
+          check_advice(refusal.message(tract), arrangement, deed)
+        }
+      }
+    }
+  }
 }
