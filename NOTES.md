@@ -21,7 +21,8 @@
 10. In no arrangement of any exercise does a deed that holds ground lie wholly outside its own call.
 11. A tract lists its deeds by their west lines on paper, with ties in either order, and each has some
     width on paper. A subdivision's lots keep that order on the ground and in the table.
-12. A move leaves the other sales' lots and order alone, and a refused one rearranges nothing.
+12. A move leaves the other sales' lots and order alone, and a refused one rearranges nothing. Any
+    advice that comes with a refusal works.
 13. At 80 by 24, no part of an exercise's screen is cut off.
 
 ## Other rules

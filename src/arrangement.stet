@@ -73,7 +73,7 @@ spec fn are_neighbors(one: Span, other: Span) -> Bool {
 pub type Refusal =
   | already_first
   | already_last
-  | nothing_above
+  | nothing_above(can_nest_below: Bool)
   | not_neighbors
   | lies_inside(inner: DeedId, outer: DeedId)
   | already_alone
@@ -82,7 +82,8 @@ pub fn Refusal.message(self, tract: Tract) -> Text {
   match self {
     :already_first => "That sale is already the earliest."
     :already_last => "That sale is already the latest."
-    :nothing_above => "There's no sale above to nest with. Select the one below, and nest that."
+    :nothing_above(can_nest_below) => "There's no sale above to nest with."
+      + if can_nest_below { " Select the one below, and nest that." } else { "" }
     :not_neighbors => "Only neighbors along the road can be nested. Move this sale below one."
     :lies_inside(inner, outer) => "{tract.deeds[inner].buyer}'s deed lies wholly inside "
       + "{tract.deeds[outer].buyer}'s, so it's always sold alone."
@@ -162,7 +163,8 @@ spec fn Arrangement.is_true_reason(self, reason: Refusal, move: Move, selected: 
     :already_first => move is :earlier
     :already_last => move is :later
     :already_alone => move is :split
-    :nothing_above => move is :nest and selected == 0 and @can_nest(1)
+    :nothing_above(can_nest_below) =>
+      move is :nest and selected == 0 and can_nest_below == @can_nest(1)
     :not_neighbors => move is :nest and selected > 0 and every deed, sale in @sale_of {
       if move.acts_on(sale, selected) { not is_inner(@calls, deed) }
     }
@@ -263,9 +265,13 @@ pub fn Arrangement.after(self, move: Move, deed: DeedId) -> Arrangement {
   }
 }
 
+spec fn Arrangement.has_inner_deed(self, sale: Int) -> Bool {
+  any deed, its_sale in @sale_of { its_sale == sale and is_inner(@calls, deed) }
+}
+
 // Fails if this is the sale of a deed that lies wholly inside another.
 fn Arrangement.refuse_inner_deed(self, sale: SaleId) {
-  claim fails == any deed, its_sale in @sale_of { its_sale == sale and is_inner(@calls, deed) }
+  claim fails == @has_inner_deed(sale)
 
   for inner in @lots(sale) {
     for outer, call in @calls {
@@ -280,6 +286,14 @@ fn Arrangement.adjoins_previous(self, sale: SaleId) -> Bool {
   }
 }
 
+// Returns whether this sale adjoins the one above, and doesn't have to be sold alone.
+fn Arrangement.is_free_to_nest(self, sale: SaleId) -> Bool {
+  claim if not @has_inner_deed(sale - 1) { result == @can_nest(sale) }
+
+  @refuse_inner_deed(sale) catch _ { return false }
+  @adjoins_previous(sale)
+}
+
 fn Arrangement.swapped(self, first: SaleId, second: SaleId) -> Arrangement {
   require first < second < @sale_count
 
@@ -292,7 +306,7 @@ fn Arrangement.merged_with_previous(self, merged: SaleId) -> Arrangement {
   require merged < @sale_count
 
   @refuse_inner_deed(merged)
-  if merged == 0 { fail Refusal.nothing_above }
+  if merged == 0 { fail Refusal.nothing_above(@is_free_to_nest(1)) }
   @refuse_inner_deed(merged - 1)
   if not @adjoins_previous(merged) { fail Refusal.not_neighbors }
 

@@ -23,7 +23,7 @@ test "a move that would do nothing is refused" {
   start = Arrangement.new(row(2))
   expect start.after(:earlier, 0) fails :already_first
   expect start.after(:later, 1) fails :already_last
-  expect start.after(:nest, 0) fails :nothing_above
+  expect start.after(:nest, 0) fails :nothing_above(true)
   expect start.after(:split, each(0, 1)) fails :already_alone
   expect arranged(row(3), "A C B").after(:nest, 2) fails :not_neighbors
 }
