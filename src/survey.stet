@@ -76,6 +76,11 @@ pub fn lay_out(tract: Tract, arrangement: Arrangement) -> Survey {
     if result.strip.holds(deed, station) { result.sales[sale].call.covers(station) }
   }
 
+  // Only the tract's own deeds hold any ground.
+  claim every deed: DeedId, station: Feet {
+    if result.strip.holds(deed, station) { deed < tract.deeds.size }
+  }
+
   // A subdivision's lots lie on the ground in the order that they have on paper.
   claim every one, sale in arrangement.sale_of, other, its_sale in arrangement.sale_of {
     if sale == its_sale and tract.paper_call(one).west < tract.paper_call(other).west {
