@@ -12,12 +12,22 @@ pub type App {
   claim @current < @attempts.size
 
 pub fn App.new() -> App {
+  claim every attempt in result.attempts { attempt.is_fresh() }
+
   App { attempts: exercises.map(exercise => Attempt.new(exercise)) }
 }
 
 pub fn App.attempt(self) -> read Attempt { @attempts[@current] }
 
+// A claim can't call a method that edits, so it calls this.
+fn applied(take attempt: Attempt, action: Action) -> Attempt {
+  attempt.apply(action)
+  attempt
+}
+
 pub fn App.apply(edit self, action: Action) {
+  // The action reaches the attempt that's shown, and no other.
+  claim @attempt() == applied((old self).attempt(), action)
   claim @current == old @current
   claim @attempts.without(@current) == (old @attempts).without(@current)
 
@@ -27,6 +37,7 @@ pub fn App.apply(edit self, action: Action) {
 // Goes forward or back by this many exercises, and wraps around at each end of the course.
 pub fn App.change_exercise(edit self, step: Int) {
   claim @attempts == old @attempts
+  claim (old @current + step - @current) % @attempts.size == 0
 
   @current = (@current + step).floor_mod(@attempts.size)
 }

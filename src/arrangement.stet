@@ -97,11 +97,9 @@ pub fn Arrangement.new(tract: Tract) -> Arrangement {
   claim every deed, sale in result.sale_of { sale == deed }
 
   count = tract.deeds.size
-  Arrangement {
-    sale_of: List.filled_by(count, deed => deed),
-    sale_count: count,
-    calls: List.filled_by(count, deed => tract.paper_call(deed)),
-  }
+  var calls = List<Span>()
+  for deed in 0..count { calls.push(tract.paper_call(deed)) }
+  Arrangement { sale_of: List.filled_by(count, deed => deed), sale_count: count, calls }
 }
 
 // Returns a sale's deeds, from west to east.

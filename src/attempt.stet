@@ -19,7 +19,16 @@ pub type Attempt {
   claim @arrangement.is_for(@exercise.tract)
   claim every earlier in @history { earlier.is_for(@exercise.tract) }
 
+// It has the opening arrangement, nothing to undo and no check mark.
+pub spec fn Attempt.is_fresh(self) -> Bool {
+  @history.is_empty()
+    and not @was_solved
+    and every deed, sale in @arrangement.sale_of { sale == deed }
+}
+
 pub fn Attempt.new(exercise: Exercise) -> Attempt {
+  claim result.exercise == exercise and result.is_fresh()
+
   Attempt { exercise, arrangement: Arrangement.new(exercise.tract) }
 }
 
