@@ -13,7 +13,8 @@
 3. A sale gets all the ground that it calls for and that is still unsold, and no other ground.
 4. Lots created together share any error in proportion, to within a hundredth of a foot.
 5. Any arrangement that matches all the markers is accepted, and no other is.
-6. Every exercise can be solved with the keys, and none starts out solved.
+6. Every exercise can be solved with the keys, and none starts out solved. Each has a deed, a hint and
+   a marker, and its markers stand between the tract's corners.
 7. The worked arithmetic is right, and agrees with the map.
 8. Neighbors can always be nested, and every subdivision is an unbroken run of neighbors. Two deeds
    are neighbors when they meet at a line or overlap in part on paper, whatever the tract measures.

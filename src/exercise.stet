@@ -14,6 +14,15 @@ pub data Exercise {
   hints: List<Text>,  // from the gentlest to the one that gives the most away
   tract: Tract,
   markers: List<Marker>,
+} where is_playable(hints, tract, markers)
+
+// There's a deed to select, a hint to give and a marker to match, and no marker is off the map or
+// on one of the tract's own corners.
+fn is_playable(hints: [Text], tract: Tract, markers: [Marker]) -> Bool {
+  tract.deeds.size > 0
+    and hints.size > 0
+    and markers.size > 0
+    and markers.all(marker => 0 < marker.station < tract.measured)
 }
 
 // An exercise stores no answer, so the markers alone decide.

@@ -17,9 +17,7 @@ pub type Scale { landmarks: List<Feet>, columns: List<Int> }
 // Returns none if `width` columns can't keep the landmarks apart.
 pub fn Scale.fit(exercise: Exercise, width: Size) -> Scale? {
   claim if result is some(scale) {
-    every marker in exercise.markers {
-      if marker.station <= exercise.tract.measured { scale.landmarks.has(marker.station) }
-    }
+    every marker in exercise.markers { scale.landmarks.has(marker.station) }
   }
 
   tract = exercise.tract
