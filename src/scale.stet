@@ -20,6 +20,18 @@ pub fn Scale.fit(exercise: Exercise, width: Size) -> Scale? {
     every marker in exercise.markers { scale.landmarks.has(marker.station) }
   }
 
+  // The whole tract is on the screen.
+  claim if result is some(scale) {
+    scale.landmarks.has(0)
+      and scale.landmarks.has(exercise.tract.measured)
+      and every column in scale.columns { 0 <= column < width }
+  }
+
+  // There's always a scale if each corner, marker and line of a deed can have three columns.
+  claim if width >= 3 * (2 + exercise.markers.size + 2 * exercise.tract.deeds.size) {
+    result is not none
+  }
+
   tract = exercise.tract
   var landmarks: List<Feet> = [0, tract.measured]
   for marker in exercise.markers { landmarks.push(marker.station) }
