@@ -179,10 +179,12 @@ fn check_map(lines: [Str], attempt: Attempt) {
 
 test "for every arrangement, the map, the table and the markers show what's on the ground" {
   set_time_limit(120s)
-  var checked = Set<List<SaleId>>()
+  var checked = Set<(List<SaleId>, DeedId)>()
   play_everything(each(0..exercises.size), app => {
-    if checked.has(app.attempt().arrangement.sale_of) { return }
-    checked.add(app.attempt().arrangement.sale_of)
+    // The selection decides which sale's call is underlined.
+    shown = (app.attempt().arrangement.sale_of, app.attempt().selected)
+    if checked.has(shown) { return }
+    checked.add(shown)
 
     screen = screen_of(app)
     check_table_and_markers(screen.lines(), app.attempt())

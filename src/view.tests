@@ -1,17 +1,20 @@
 // A Session runs the view with no terminal.
+import ./worksheet
 
 const up = "\x1b[A"
 const down = "\x1b[B"
 const right = "\x1b[C"
 const left = "\x1b[D"
 
-// Returns the text on the screen after the rules are dismissed and these keys are typed.
-fn screen_after(keys: Str, size: (Int, Int) = (80, 24)) -> Text {
+// Dismisses the rules, types these keys, and returns the state and the text on the screen.
+fn play(keys: Str, size: (Int, Int) = (80, 24)) -> (App, Text) {
   var app = App.new(), session = ui.Session.new(size)
   session.send_keys("\r" + keys)
   frame = session.render((edit provider) => with ui.View = edit provider { show(edit app) })
-  frame.text()
+  (app, frame.text())
 }
+
+fn screen_after(keys: Str, size: (Int, Int) = (80, 24)) -> Text { play(keys, size).1 }
 
 test "reordering the sales moves the shortage and matches the marker" {
   before = screen_after("")
@@ -173,6 +176,24 @@ test "the arithmetic is for the player's own arrangement, and scrolls to its end
   expect screen_after("lw").contains("your solution")
     and screen_after("lw").contains("Sale 1: Bell")
   expect screen_after("lw" + down.repeat(20)).contains("on the line between Ames and Bell")
+}
+
+// Returns the words inside the page's panel, without its border or its scroll bar.
+fn panel_words(screen: Str) -> Text {
+  screen.lines()[2..22].join(" ").replace("│", " ").replace("┃", " ").words().list().join(" ")
+}
+
+test "every line of each solution's arithmetic can be scrolled into view" {
+  index = each(0..solving_keys.size)
+  keys = "n".repeat(index) + solving_keys[index] + "w"
+  views = List.filled_by(80, rows => panel_words(screen_after(keys + down.repeat(rows))))
+
+  (app, _) = play(keys)
+  for section in worksheet.work_out(app.attempt().exercise, app.attempt().arrangement) {
+    for line in [section.heading] + section.lines {
+      expect views.any(shown => shown.contains(line.trim()))
+    }
+  }
 }
 
 test "the rules say which deeds nest, and fit in 80 by 24" {
