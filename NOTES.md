@@ -1,6 +1,12 @@
 # Notes
 
 ## Open questions
+- Should a subdivision share ground that it lost to an earlier deed? Here it does, as it shares a
+  shortage, so a lot can shift off the ground that its own deed calls for. In exercise 7's solution,
+  Agnew gives up 16.67 ft for a chapel that's inside Baird's lot. In a new exercise a lot could shift
+  off entirely, as in a test in src/survey.tests, where a deed for 100 to 110 gets 140 to 146. The
+  alternative is to draw the lots first, and take the loss from those that it falls in. That would
+  move markers in exercises 6 to 10.
 - Should a subdivision nest inside another? Here deeds nest into subdivisions, one level deep, and
   nesting one subdivision into another merges them. Reselling one lot in parts isn't covered.
 - Does a marker say whose corner it was? Here it doesn't, so any boundary can match it.

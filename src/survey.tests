@@ -32,6 +32,19 @@ test "a deed gets nothing if all of its ground was sold before, and never passes
   expect widths(tract, "B A") == [170, 20]
 }
 
+// NOTES.md asks the owner whether this is wanted. No exercise goes so far.
+test "a subdivision that loses much ground can shift a lot wholly off its own call" {
+  tract = tract_of(200, 200, [
+    :from_west(0, 100),
+    :from_west(10, 80),
+    :from_west(100, 10),
+    :from_east(0, 90),
+  ])
+  strip = lay_out(tract, arranged(tract, "B ACD")).strip
+  expect strip.parcels.filter(parcel => parcel.deed == 2).map(parcel => parcel.span)
+    == [Span { west: 140, east: 146 }]
+}
+
 // The model's tracts are 0.60 ft wide on paper, so that lines often meet and rounding matters.
 type Skip = Int where 0 <= it <= 29
 type Width = Int where 1 <= it <= 31
