@@ -28,8 +28,8 @@
 10. In no arrangement of any exercise does a deed that holds ground lie wholly outside its own call.
 11. A tract lists its deeds by their west lines on paper, with ties in either order, and each has some
     width on paper. A subdivision's lots keep that order on the ground and in the table.
-12. A move leaves the other sales' lots and order alone, and a refused one rearranges nothing. Any
-    advice that comes with a refusal works.
+12. A move leaves the other sales' lots and order alone, and a refused one rearranges nothing. In
+    every exercise, any advice that comes with a refusal works.
 13. At 80 by 24, no part of an exercise's screen is cut off.
 
 ## Other rules
@@ -41,6 +41,7 @@
 - A deed whose ground was all sold before gets nothing. One that an earlier deed cuts through gets
   the pieces on both sides, and so may a lot in a subdivision.
 - A subdivision shares ground lost to earlier deeds as it shares a shortage, wherever that ground is.
+- Pressing → on the earliest sale points to the sale below only if that can be nested with it.
 - A marker is matched when somebody's ground begins or ends exactly on it. The edge of an unsold gap
   counts, and a miss of a hundredth doesn't.
 - Every exercise is open from the start, with its deeds sold one at a time from west to east. Each
