@@ -271,7 +271,11 @@ spec fn Arrangement.has_inner_deed(self, sale: Int) -> Bool {
 fn Arrangement.refuse_inner_deed(self, sale: SaleId) {
   claim fails == @has_inner_deed(sale)
 
-  for inner in @lots(sale) {
+  lots = @lots(sale)
+  for at, inner in lots {
+    // Without this, the proof depends on a long search.
+    invariant every done in 0..at { not is_inner(@calls, lots[done]) }
+
     for outer, call in @calls {
       if outer != inner and call.encloses(@calls[inner]) { fail Refusal.lies_inside(inner, outer) }
     }
