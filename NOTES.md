@@ -1,18 +1,11 @@
 # Notes
 
 ## Open questions
-- Should a subdivision share ground that it lost to an earlier deed? Here it does, as it shares a
-  shortage, so a lot can shift off the ground that its own deed calls for. In exercise 7's solution,
-  Agnew gives up 16.67 ft for a chapel that's inside Baird's lot. In a new exercise a lot could shift
-  off entirely, as in a test in src/survey.tests, where a deed for 100 to 110 gets 140 to 146. The
-  alternative is to draw the lots first, and take the loss from those that it falls in. That would
-  move markers in exercises 6 to 10.
-- Should a subdivision nest inside another? Here deeds nest into subdivisions, one level deep, and
-  nesting one subdivision into another merges them. Reselling one lot in parts isn't covered.
-- Does a marker say whose corner it was? Here it doesn't, so any boundary can match it.
-- Should progress be saved? The spec doesn't ask for it, so the program touches no files.
+None.
 
 ## What must always hold
+An exercise here is one of the course's ten, or one of the 300 practice tracts.
+
 1. A later deed never takes ground from an earlier one.
 2. Parcels and unsold gaps add up exactly to the measured frontage, in hundredths of a foot, and no
    ground has two owners.
@@ -31,9 +24,24 @@
 12. A move leaves the other sales' lots and order alone, and a refused one rearranges nothing. In
     every exercise, any advice that comes with a refusal works.
 13. At 80 by 24, no part of an exercise's screen is cut off.
+14. All the arrangements that match a practice tract's markers give each buyer the same ground, and
+    every buyer gets some.
+15. Tracts 100 to 199 have 3 or 4 deeds and no subdivision in any solution, 200 to 299 have 4 or 5
+    and exactly one, and 300 to 399 have 5 or 6 and exactly two. In each tract there are two buyers
+    of whom the same one comes first in every solution.
+16. A practice tract is 150 to 700 ft on paper, and measures more or less than that, by at most 5%.
+    Each deed is at least 30 ft wide on paper, lies wholly inside no other there, and stays between
+    the corners on paper and as measured. Its buyers' names differ, and so do its markers'.
+17. A practice tract's story and first two hints are true of every solution, and its third hint
+    spells out one solution.
+18. A number always gives the same tract, on any machine, and no two have the same figures.
+19. Each level has both numbers of deeds, all three wordings, 25 or more short tracts, 25 or more long
+    ones, and 10 or more that leave a gap when solved. No arrangement solves over a third of a level.
+20. The program starts, and any tract opens, within a quarter of a second.
 
 ## Other rules
 - A subdivision calls for everything between its outermost lines.
+- Subdivisions are one level deep, so nesting one into another merges them.
 - A deed lies wholly inside another even if they share one line or both. Pressing → on it gives that
   reason, even when there's no sale above.
 - In a subdivision, each line is rounded to the nearest hundredth, with a half going east. A lot's
@@ -42,9 +50,13 @@
   the pieces on both sides, and so may a lot in a subdivision.
 - A subdivision shares ground lost to earlier deeds as it shares a shortage, wherever that ground is.
 - Pressing → on the earliest sale points to the sale below only if that can be nested with it.
-- A marker is matched when somebody's ground begins or ends exactly on it. The edge of an unsold gap
-  counts, and a miss of a hundredth doesn't.
+- A marker doesn't name its corner. It's matched when anybody's ground begins or ends exactly on it.
+  The edge of an unsold gap counts, and a miss of a hundredth doesn't.
 - Every exercise is open from the start, with its deeds sold one at a time from west to east. Each
   keeps its arrangement, and its check mark once it has been solved, until the program ends.
+- A practice tract counts as solved, in the title bar and for an empty entry at the prompt, once it
+  has its check mark, however it's arranged now.
+- The prompt ignores leading zeros and a fourth digit. Its refusal takes the place of the notice until
+  the next action, prompt or change of exercise.
 - The map stretches short distances so that they can be seen. A line is drawn under a marker only if
   it matches it. Ground is shaded as disputed wherever two deeds call for it, whoever holds it.
