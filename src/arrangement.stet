@@ -102,6 +102,55 @@ pub fn Arrangement.new(tract: Tract) -> Arrangement {
   Arrangement { sale_of: List.filled_by(count, deed => deed), sale_count: count, calls }
 }
 
+// Returns every arrangement of this tract's deeds. There are up to 1,631 for six.
+pub fn Arrangement.all(tract: Tract) -> List<Arrangement> {
+  calls = Arrangement.new(tract).calls
+  var all = List<Arrangement>()
+  for sale_count in 0..calls.size + 1 {
+    for sale_of in assignments(calls.size, sale_count) {
+      if is_arrangement(calls, sale_of, sale_count) {
+        all.push(Arrangement { sale_of, sale_count, calls })
+      }
+    }
+  }
+
+  all
+}
+
+// Returns every way to put each deed in one of the sales.
+fn assignments(deed_count: Size, sale_count: Size) -> List<List<SaleId>> {
+  if deed_count == 0 { return [[]] }
+
+  var all = List<List<SaleId>>()
+  for others in assignments(deed_count - 1, sale_count) {
+    for sale in 0..sale_count { all.push(others + [sale]) }
+  }
+
+  all
+}
+
+// No sale is empty, and each subdivision is a run of neighbors that are free to nest.
+fn is_arrangement(calls: [Span], sale_of: [SaleId], sale_count: Size) -> Bool {
+  (every sale in 0..sale_count { sale_of.has(sale) })
+    and every east in 0..calls.size, west in 0..east {
+      sale_of[west] != sale_of[east]
+        or (continues_run(calls, sale_of, east)
+          and not has_outer(calls, west)
+          and not has_outer(calls, east))
+    }
+}
+
+// The deed touches a lot of its own sale that's listed before it.
+fn continues_run(calls: [Span], sale_of: [SaleId], deed: DeedId) -> Bool {
+  any lot in 0..deed {
+    sale_of[lot] == sale_of[deed] and calls[lot].touches(calls[deed])
+  }
+}
+
+fn has_outer(calls: [Span], deed: DeedId) -> Bool {
+  any outer, call in calls { outer != deed and call.encloses(calls[deed]) }
+}
+
 // Returns a sale's deeds, from west to east.
 pub fn Arrangement.lots(self, sale: SaleId) -> List<DeedId> {
   claim every deed: DeedId {

@@ -1,6 +1,7 @@
 import ./course { exercises }
 import ./ground { Feet }
 import ./helpers { arranged, notation, reachable, tract_of }
+import ./tract { Description }
 
 // Returns a tract of deeds that are 10 ft wide and side by side.
 fn row(count: Size) -> Tract {
@@ -54,6 +55,24 @@ test "a subdivision that surrounds a deed splits from either side of it" {
 test "the moves reach every arrangement" {
   // A row of n deeds can be cut into k sales in (n - 1 choose k - 1) ways, each with k! orders.
   expect [1, 2, 3, 4, 5, 6].map(count => reachable(row(count)).size) == [1, 3, 11, 49, 261, 1631]
+}
+
+fn check_listing(tract: Tract) {
+  expect Arrangement.all(tract).map(notation).sorted() == reachable(tract).map(notation).sorted()
+}
+
+test "each arrangement that the moves reach is listed once, and no other is" {
+  check_listing(exercises[each(0..exercises.size)].tract)
+}
+
+type Skip = Int where 0 <= it <= 8
+type Width = Int where 1 <= it <= 4
+
+test "the listing allows for gaps on paper and inner deeds" (deeds: List<(Skip, Width)>) {
+  descriptions: List<Description> = deeds.first_items(5)
+    .sorted()
+    .map(((skip, width)) => :from_west(Feet.units(skip), Feet.units(width)))
+  check_listing(tract_of(1, 1, descriptions))
 }
 
 // Returns whether the deed's sale nests once it has been moved to the right place in the order.
