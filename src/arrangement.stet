@@ -179,6 +179,11 @@ pub fn Arrangement.deeds_in_order(self) -> List<DeedId> {
   deeds
 }
 
+// Counts the sales that have more than one lot.
+pub fn Arrangement.subdivision_count(self) -> Size {
+  List.filled_by(@sale_count, sale => @lots(sale).size).count(lots => lots > 1)
+}
+
 pub type Move =
   | earlier  // swap the deed's whole sale with the one before it
   | later    // or with the one after it

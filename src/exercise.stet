@@ -32,6 +32,12 @@ pub fn Exercise.is_solved_by(self, arrangement: Arrangement) -> Bool {
     survey.lay_out(@tract, arrangement).strip.is_boundary(marker.station)
   }
 
-  strip = survey.lay_out(@tract, arrangement).strip
-  @markers.all(marker => strip.has_boundary(marker.station))
+  is_solution(@tract, @markers, arrangement)
+}
+
+pub fn is_solution(tract: Tract, markers: [Marker], arrangement: Arrangement) -> Bool {
+  proved require arrangement.is_for(tract)
+
+  strip = survey.lay_out(tract, arrangement).strip
+  markers.all(marker => strip.has_boundary(marker.station))
 }

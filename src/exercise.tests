@@ -1,10 +1,6 @@
-import ./helpers { tract_of }
+import ./helpers { markers_at, tract_of }
 
 const short_tract = tract_of(100, 90, [:from_west(0, 50)])
-
-fn markers_at(stations: [Station]) -> List<Marker> {
-  stations.map(station => Marker { name: "Stake", station })
-}
 
 test "a marker stands between the tract's corners, as measured" {
   expect is_playable(["Hint"], short_tract, markers_at([0.01, 89.99]))

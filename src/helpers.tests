@@ -1,6 +1,7 @@
 // Helpers that the tests of several modules share.
 import ./arrangement { Arrangement, Move }
-import ./ground { Feet }
+import ./exercise { Marker }
+import ./ground { Feet, Station }
 import ./tract { Deed, Description, Tract }
 
 pub fn tract_of(on_paper: Feet, measured: Feet, descriptions: [Description]) -> Tract {
@@ -9,6 +10,10 @@ pub fn tract_of(on_paper: Feet, measured: Feet, descriptions: [Description]) -> 
     measured,
     deeds: descriptions.map(description => Deed { buyer: "", description }),
   }
+}
+
+pub fn markers_at(stations: [Station]) -> List<Marker> {
+  stations.map(station => Marker { name: "Stake", station })
 }
 
 // Writes deed 0 as A and so on, with a word for each sale. In "C AB", deed 2 was sold first, and
