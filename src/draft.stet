@@ -41,7 +41,7 @@ pub fn draw(edit rng: Rng, deed_count: Size, subdivisions: Size) -> Draft {
 fn draw_tract(edit rng: Rng, deed_count: Size) -> Tract {
   var calls = List<Span>(), on_paper: Feet = 0
   for deed in 0..deed_count {
-    sold_twice = if deed > 0 and rng.below(2) == 0 { round_distance(edit rng, 5, 20) } else { 0 }
+    sold_twice = if deed > 0 and rng.below(4) > 0 { round_distance(edit rng, 5, 20) } else { 0 }
     west = on_paper - sold_twice
     on_paper += round_distance(edit rng, 50, 140)
     calls.push(Span { west, east: on_paper })

@@ -1,6 +1,6 @@
 // Helpers that the tests of several modules share.
 import ./arrangement { Arrangement, Move }
-import ./exercise { Marker }
+import ./exercise { Exercise, Marker }
 import ./ground { Feet, Station }
 import ./tract { Deed, Description, Tract }
 
@@ -16,11 +16,13 @@ pub fn markers_at(stations: [Station]) -> List<Marker> {
   stations.map(station => Marker { name: "Stake", station })
 }
 
+fn letter(deed: Size) -> Text { "{Char(u8(65 + deed))}" }
+
 // Writes deed 0 as A and so on, with a word for each sale. In "C AB", deed 2 was sold first, and
 // then deeds 0 and 1 together.
 pub fn notation(arrangement: Arrangement) -> Text {
   sales = List.filled_by(arrangement.sale_count, sale => arrangement.lots(sale))
-  sales.map(lots => lots.map(deed => "{Char(u8(65 + deed))}").join("")).join(" ")
+  sales.map(lots => lots.map(letter).join("")).join(" ")
 }
 
 // Returns each arrangement that some series of moves reaches from the start.
@@ -47,4 +49,15 @@ pub fn reachable(tract: Tract) -> List<Arrangement> {
 pub fn arranged(tract: Tract, sales: Str) -> Arrangement {
   reachable(tract).first_where(candidate => notation(candidate) == sales)
     else panic("can't reach {sales}")
+}
+
+// Reads a practice tract's third hint, and returns its sales as `notation` would write them.
+pub fn spelled_out(exercise: Exercise) -> Text {
+  sales = exercise.hints[2].split_text("then").map(sale => {
+    words = sale.words().map(word => word.trim_chars(ascii_set(",;.")))
+    lots = words.filter_map(word => exercise.tract.deeds.find_where(deed => deed.buyer == word))
+    lots.map(letter).join("")
+  })
+
+  sales.join(" ")
 }

@@ -19,8 +19,8 @@ pub type Flaw =
 
 pub data Precedence { earlier: DeedId, later: DeedId }
 
-// One solution, and two deeds that are in the same order in every solution.
-pub data AnswerKey { solution: Arrangement, precedence: Precedence }
+// All of a tract's solutions, and two deeds that are in the same order in each.
+pub data AnswerKey { solutions: List<Arrangement>, precedence: Precedence }
 
 // Tries every arrangement, and fails with the first flaw that it finds.
 pub fn vet(tract: Tract, markers: [Marker], subdivisions: Size) -> AnswerKey {
@@ -48,7 +48,7 @@ pub fn vet(tract: Tract, markers: [Marker], subdivisions: Size) -> AnswerKey {
     if has_stray_lot(tract, survey.lay_out(tract, arrangement).strip) { fail Flaw.stray_lot }
   }
 
-  AnswerKey { solution, precedence }
+  AnswerKey { solutions, precedence }
 }
 
 fn is_believable(tract: Tract) -> Bool {

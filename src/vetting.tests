@@ -10,7 +10,7 @@ fn flaw_of(tract: Tract, stations: [Station], subdivisions: Size) -> Flaw? {
 
 test "exercise 5 passes, and Brook came before Ash in each of its solutions" {
   key = vet(exercises[4].tract, exercises[4].markers, 1)
-  expect ["B A CD", "B CD A", "CD B A"].has(notation(key.solution))
+  expect key.solutions.map(notation).sorted() == ["B A CD", "B CD A", "CD B A"]
   expect key.precedence == Precedence { earlier: 1, later: 0 }
 }
 
