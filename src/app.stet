@@ -1,23 +1,27 @@
 // The program's state, which knows nothing about the screen.
 import ./attempt { Action, Attempt }
-import ./course { exercises }
+import ./catalog { Number }
 
 pub type Page = rules | board | arithmetic
 
 pub type App {
   pub page: Page = :rules,
-  pub readonly attempts: List<Attempt>,
-  pub readonly current: Size = 0,
+  pub readonly current: Number = 1,
+  attempts: Map<Number, Attempt>,  // those that have been opened
 }
-  claim @current < @attempts.size
+  claim @attempts.has(@current)
 
 pub fn App.new() -> App {
-  claim every attempt in result.attempts { attempt.is_fresh() }
+  claim every _, attempt in result.attempts { attempt.is_fresh() }
 
-  App { attempts: exercises.map(exercise => Attempt.new(exercise)) }
+  App { attempts: Map.of_pairs([(1, Attempt.new(catalog.exercise_for(1)))]) }
 }
 
 pub fn App.attempt(self) -> read Attempt { @attempts[@current] }
+
+pub fn App.has_check_mark(self, number: Number) -> Bool {
+  @attempts.get(number) is some(attempt) and attempt.was_solved
+}
 
 // A claim can't call a method that edits, so it calls this.
 fn applied(take attempt: Attempt, action: Action) -> Attempt {
@@ -29,15 +33,36 @@ pub fn App.apply(edit self, action: Action) {
   // The action reaches the attempt that's shown, and no other.
   claim @attempt() == applied((old self).attempt(), action)
   claim @current == old @current
-  claim @attempts.without(@current) == (old @attempts).without(@current)
+  claim every other: Number {
+    other == @current or @attempts.get(other) == (old @attempts).get(other)
+  }
 
   @attempts[@current].apply(action)
 }
 
-// Goes forward or back by this many exercises, and wraps around at each end of the course.
-pub fn App.change_exercise(edit self, step: Int) {
-  claim @attempts == old @attempts
-  claim (old @current + step - @current) % @attempts.size == 0
+pub fn App.open(edit self, number: Number) {
+  claim @current == number and @is_opened_from(old self)
 
-  @current = (@current + step).floor_mod(@attempts.size)
+  if not @attempts.has(number) {
+    @attempts[number] = Attempt.new(catalog.exercise_for(number))
+  }
+
+  @current = number
+}
+
+// All of the player's work is kept, and an exercise that's shown for the first time is fresh.
+spec fn App.is_opened_from(self, before: App) -> Bool {
+  every number: Number {
+    if number == @current and not before.attempts.has(number) {
+      @attempts.get(number) is some(attempt) and attempt.is_fresh()
+    } else {
+      @attempts.get(number) == before.attempts.get(number)
+    }
+  }
+}
+
+pub fn App.change_exercise(edit self, step: Int) {
+  claim @current == catalog.stepped(old @current, step) and @is_opened_from(old self)
+
+  @open(catalog.stepped(@current, step))
 }

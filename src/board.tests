@@ -84,6 +84,14 @@ test "every notice fits in 80 by 24, whether or not the exercise is solved" {
   }
 }
 
+test "a practice tract's title bar has its number, and the count for its level" {
+  var app = App.new()
+  app.apply(:move(:later))
+  app.open(247)
+  expect single_spaced(screen_of(app).lines()[0])
+    == "Which Deed Came First: Tract 247 0 of 100 solved in this level"
+}
+
 // Builds the table from where the deeds lie on paper, and not from their order in the list.
 fn expected_table(attempt: Attempt) -> List<Text> {
   (tract, strip) = (attempt.exercise.tract, attempt.survey().strip)

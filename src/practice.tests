@@ -2,7 +2,6 @@
 import codec
 import sha256
 import ./course { exercises }
-import ./ground { Feet }
 import ./helpers { notation, reachable, spelled_out }
 import ./strip { DeedId, Parcel }
 

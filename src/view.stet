@@ -4,6 +4,7 @@ import extra/tui { Key, Run, Style }
 import ./app { App }
 import ./attempt { Action }
 import ./board
+import ./catalog
 import ./pages
 import ./palette
 
@@ -44,20 +45,37 @@ pub fn show(edit app: App) {
 }
 
 fn title_bar(app: App) {
-  progress = List.filled_by(app.attempts.size, index => {
-    was_solved = app.attempts[index].was_solved
-    style = if was_solved { palette.good } else { Style {} }
-    Run {
-      text: if was_solved { " ✓ " } else { " {index + 1} " },
-      style: Style { ..style, reverse: index == app.current },
-    }
-  })
+  progress = if catalog.is_practice(app.current) {
+    level_progress(app)
+  } else {
+    course_progress(app)
+  }
 
   ui.row(() => {
     ui.label("Which Deed Came First: {app.attempt().exercise.title}", style: palette.heading)
     ui.spacer()
     ui.styled_text(progress, wraps: false)
   })
+}
+
+fn course_progress(app: App) -> List<Run> {
+  catalog.series_of(app.current).map(number => {
+    was_solved = app.has_check_mark(number)
+    style = if was_solved { palette.good } else { Style {} }
+    Run {
+      text: if was_solved { " ✓ " } else { " {number} " },
+      style: Style { ..style, reverse: number == app.current },
+    }
+  })
+}
+
+fn level_progress(app: App) -> List<Run> {
+  level = catalog.series_of(app.current)
+  solved = level.count(number => app.has_check_mark(number))
+  [
+    Run { text: if app.has_check_mark(app.current) { "✓   " } else { "" }, style: palette.good },
+    Run { text: "{solved} of {level.size} solved in this level" },
+  ]
 }
 
 fn board_page(edit app: App) {

@@ -1,4 +1,5 @@
 // A Session runs the view with no terminal.
+import ./course
 import ./worksheet
 
 const up = "\x1b[A"
@@ -123,7 +124,7 @@ const solving_keys: List<Text> = [
 ]
 
 test "the whole course can be solved with the keys, in one sitting" {
-  count = each(1..=App.new().attempts.size)
+  count = each(1..=course.exercises.size)
   screen = screen_after(solving_keys[..count].join("n"))
   expect screen.contains("Solved") and screen.lines()[0].count("✓") == count
 }
