@@ -355,7 +355,7 @@ fn Arrangement.swapped(self, first: SaleId, second: SaleId) -> Arrangement {
 
   sale_of =
     @sale_of.map(sale => if sale == first { second } else if sale == second { first } else { sale })
-  Arrangement { ..self, sale_of }
+  Arrangement { ..copy self, sale_of }
 }
 
 fn Arrangement.merged_with_previous(self, merged: SaleId) -> Arrangement {
@@ -383,7 +383,7 @@ fn Arrangement.merged_with_previous(self, merged: SaleId) -> Arrangement {
     }
   }
 
-  Arrangement { ..self, sale_of, sale_count: @sale_count - 1 }
+  Arrangement { ..copy self, sale_of, sale_count: @sale_count - 1 }
 }
 
 // The east part becomes a sale of its own, which comes just after the rest of the subdivision.
@@ -403,5 +403,5 @@ fn Arrangement.split_beside(self, deed: DeedId) -> Arrangement {
   prove sale_of.has(subdivision) and sale_of.has(subdivision + 1)
   prove every sale in 0..@sale_count + 1 { sale_of.has(sale) }
 
-  Arrangement { ..self, sale_of, sale_count: @sale_count + 1 }
+  Arrangement { ..copy self, sale_of, sale_count: @sale_count + 1 }
 }
