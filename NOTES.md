@@ -57,6 +57,6 @@ An exercise here is one of the course's ten, or one of the 300 practice tracts.
 - A practice tract counts as solved, in the title bar and for an empty entry at the prompt, once it
   has its check mark, however it's arranged now.
 - The prompt ignores leading zeros and a fourth digit. Its refusal takes the place of the notice until
-  the next action, prompt or change of exercise.
+  the next action or change of exercise.
 - The map stretches short distances so that they can be seen. A line is drawn under a marker only if
   it matches it. Ground is shaded as disputed wherever two deeds call for it, whoever holds it.

@@ -2,11 +2,16 @@
 import ./attempt { Action, Attempt }
 import ./catalog { Number }
 
-pub type Page = rules | board | arithmetic
+pub type Page =
+  | rules
+  | board
+  | arithmetic
+  | prompt(digits: Text)  // the board, while it asks which number to go to
 
 pub type App {
   pub page: Page = :rules,
   pub readonly current: Number = 1,
+  was_entry_refused: Bool = false,
   attempts: Map<Number, Attempt>,  // those that have been opened
 }
   claim @attempts.has(@current)
@@ -23,6 +28,12 @@ pub fn App.has_check_mark(self, number: Number) -> Bool {
   @attempts.get(number) is some(attempt) and attempt.was_solved
 }
 
+// Returns what came of the last thing that the player did.
+pub fn App.notice(self) -> Text {
+  if not @was_entry_refused { return @attempt().notice }
+  "No such number. Exercises are 1 to 10, and practice tracts are 100 to 399."
+}
+
 // A claim can't call a method that edits, so it calls this.
 fn applied(take attempt: Attempt, action: Action) -> Attempt {
   attempt.apply(action)
@@ -37,6 +48,7 @@ pub fn App.apply(edit self, action: Action) {
     other == @current or @attempts.get(other) == (old @attempts).get(other)
   }
 
+  @was_entry_refused = false
   @attempts[@current].apply(action)
 }
 
@@ -48,6 +60,7 @@ pub fn App.open(edit self, number: Number) {
   }
 
   @current = number
+  @was_entry_refused = false
 }
 
 // All of the player's work is kept, and an exercise that's shown for the first time is fresh.
@@ -65,4 +78,34 @@ pub fn App.change_exercise(edit self, step: Int) {
   claim @current == catalog.stepped(old @current, step) and @is_opened_from(old self)
 
   @open(catalog.stepped(@current, step))
+}
+
+// Closes the prompt, and goes to the number that was typed there, if any was.
+pub fn App.submit(edit self, typed: Int?) {
+  claim @page is :board and @is_opened_from(old self)
+  claim @current == match typed {
+    none => (old self).lowest_unsolved_tract()
+    some(number) if 1 <= number <= 10 or 100 <= number <= 399 => number
+    else => old @current
+  }
+
+  @page = :board
+  if Number.of(typed else @lowest_unsolved_tract()) is some(number) {
+    @open(number)
+  } else {
+    @was_entry_refused = true
+  }
+}
+
+fn App.lowest_unsolved_tract(self) -> Number {
+  claim result >= 100 and every lower in 100..result { @has_check_mark(lower) }
+  claim if @has_check_mark(result) {
+    result == 100 and every number in 100..400 { @has_check_mark(number) }
+  }
+
+  for number in 100..400 {
+    if not @has_check_mark(number) { return number }
+  }
+
+  100
 }

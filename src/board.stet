@@ -14,7 +14,7 @@ import ./worksheet
 const story_rows = 2
 const status_rows = 3
 
-pub fn show(attempt: Attempt) {
+pub fn show(attempt: Attempt, notice: Str) {
   (exercise, strip) = (attempt.exercise, attempt.survey().strip)
   table_rows = 1 + exercise.tract.deeds.size
   needed = story_rows + sketch.height + table_rows + exercise.markers.size + status_rows
@@ -29,7 +29,7 @@ pub fn show(attempt: Attempt) {
     if rows >= needed + 2 { ui.label("") }
     marker_list(exercise, strip)
     if rows >= needed + 4 { ui.label("") }
-    status(attempt)
+    status(attempt, notice)
   })
 }
 
@@ -89,7 +89,7 @@ fn marker_list(exercise: Exercise, strip: Strip) {
   }
 }
 
-fn status(attempt: Attempt) {
+fn status(attempt: Attempt, notice: Str) {
   if attempt.is_solved() {
     ui.text(
       "Solved! Every marker is matched. Press w for the worked arithmetic.",
@@ -97,5 +97,5 @@ fn status(attempt: Attempt) {
     )
   }
 
-  ui.text(attempt.notice, style: Style { italic: true })
+  ui.text(notice, style: Style { italic: true })
 }

@@ -52,8 +52,8 @@ fn single_spaced(text: Str) -> Text { text.words().list().join(" ") }
 
 const congratulation = "Solved! Every marker is matched. Press w for the worked arithmetic."
 
-const key_help = "↑↓ select e earlier l later → nest with above ← split u undo "
-  + "w arithmetic h hint r restart n next p previous ? rules q quit"
+const key_help = "↑↓ select e earlier l later → nest with above ← split u undo r restart "
+  + "w arithmetic h hint n next p previous t go to a tract ? rules q quit"
 
 fn check_nothing_is_cut_off(app: App) {
   attempt = app.attempt()

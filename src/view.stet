@@ -20,6 +20,8 @@ const board_keys: List<(Key, Action)> = [
   (:char('h'), :hint),
 ]
 
+const max_digits = 3
+
 pub fn show(edit app: App) {
   ui.with_size((columns, rows) => ui.column(padding: (1, 0), () => {
     if columns < 80 or rows < 24 {
@@ -30,6 +32,7 @@ pub fn show(edit app: App) {
 
     match app.page {
       :board => board_page(edit app)
+      :prompt(digits) => prompt_page(edit app, digits)
       :rules => {
         pages.show_rules()
         reading_keys(edit app, '?')
@@ -79,7 +82,7 @@ fn level_progress(app: App) -> List<Run> {
 }
 
 fn board_page(edit app: App) {
-  board.show(app.attempt())
+  board.show(app.attempt(), app.notice())
   key_row([
     ("↑↓", "select"),
     ("e", "earlier"),
@@ -87,13 +90,14 @@ fn board_page(edit app: App) {
     ("→", "nest with above"),
     ("←", "split"),
     ("u", "undo"),
+    ("r", "restart"),
   ])
   key_row([
     ("w", "arithmetic"),
     ("h", "hint"),
-    ("r", "restart"),
     ("n", "next"),
     ("p", "previous"),
+    ("t", "go to a tract"),
     ("?", "rules"),
     ("q", "quit"),
   ])
@@ -104,8 +108,30 @@ fn board_page(edit app: App) {
 
   if ui.is_pressed(:char('n')) { app.change_exercise(1) }
   if ui.is_pressed(:char('p')) { app.change_exercise(-1) }
+  if ui.is_pressed(:char('t')) { app.page = :prompt("") }
   if ui.is_pressed(:char('w')) { app.page = :arithmetic }
   if ui.is_pressed(:char('?')) { app.page = :rules }
+}
+
+// The prompt takes the place of the two rows of keys, so the board stays whole.
+fn prompt_page(edit app: App, digits: Str) {
+  board.show(app.attempt(), app.notice())
+  ui.label(
+    "Go to exercise 1 to 10, or practice tract 100 to 399: {digits.pad_end(max_digits, '_')}",
+    style: palette.heading,
+  )
+  destination = if digits.is_empty() { "lowest unsolved tract" } else { "go there" }
+  key_row([("Enter", destination), ("Backspace", "erase"), ("Esc", "cancel"), ("q", "quit")])
+
+  for digit in "0123456789".chars {
+    if digits.size < max_digits and ui.is_pressed(:char(digit)) {
+      app.page = :prompt("{digits}{digit}")
+    }
+  }
+
+  if digits.size > 0 and ui.is_pressed(:backspace) { app.page = :prompt(digits[..digits.size - 1]) }
+  if ui.is_pressed(:escape) { app.page = :board }
+  if ui.is_pressed(:enter) { app.submit(digits.to_int()) }
 }
 
 // The key that opened a page closes it too.
@@ -120,7 +146,7 @@ fn key_row(keys: [(Str, Str)]) {
   var runs = List<Run>()
   for (key, meaning) in keys {
     runs.push(Run { text: key, style: palette.heading })
-    runs.push(Run { text: " {meaning}   ", style: palette.muted })
+    runs.push(Run { text: " {meaning}  ", style: palette.muted })
   }
 
   ui.styled_text(runs)

@@ -1,5 +1,6 @@
 // A Session runs the view with no terminal.
 import ./course
+import ./helpers { notation, spelled_out }
 import ./worksheet
 
 const up = "\x1b[A"
@@ -209,11 +210,140 @@ test "the board's keys do nothing behind another page" {
   expect screen_after(each("wlnw", "?ln?", "wln\r", "?ln\x1b")) == screen_after("")
 }
 
+fn title_after(keys: Str) -> Text {
+  screen_after(keys).lines()[0].words().list().join(" ").trim_prefix("Which Deed Came First: ")
+}
+
+test "a number gives the same tract, unsolved, however it's reached" {
+  (app, screen) = play("t247\r")
+  expect title_after("t247\r") == "Tract 247 0 of 100 solved in this level"
+  expect not screen.contains("Solved")
+  expect ["A B C D", "A B C D E"].has(notation(app.attempt().arrangement))
+  expect play("t399\rt246\rn").0.attempt() == app.attempt()
+}
+
+test "n and p wrap around within a level, and within the course" {
+  expect title_after("t199\rn").starts_with("Tract 100")
+  expect title_after("t199\rnp").starts_with("Tract 199")
+  expect title_after("t300\rp").starts_with("Tract 399")
+  expect title_after("t10\rn").starts_with("The Short Tract")
+  expect title_after("t007\r").starts_with("The Chapel Lot")
+}
+
+test "any other number is refused with both ranges, and changes nothing" {
+  keys = "lt{each("0", "000", "11", "99", "400", "999")}\r"
+  screen = screen_after(keys)
+  expect screen.contains("Exercises are 1 to 10, and practice tracts are 100 to 399.")
+  expect screen.contains("The Short Tract") and screen.contains("Solved")
+  expect table_rows(screen) == ["1 ── Bell 80.00", "2 ── Ames 108.40"]
+  expect table_rows(screen_after(keys + "u"))[0] == "1 ── Ames 120.00"
+
+  next = each("u", "n", "t1\r")
+  expect screen_after(keys + next) == screen_after("l" + next)
+}
+
+test "the board's keys do nothing at the prompt, and Esc cancels it" {
+  keys = "tl" + right + "nw" + each("", "?thr\t25") + "\x1b"
+  expect play(keys) == play("")
+}
+
+test "the prompt takes three digits, and Backspace erases one" {
+  expect screen_after("t\x7f1234").contains("399: 123")
+    and screen_after("t1234\x7f").contains("399: 12_")
+  expect title_after("t1234\x7f5\r").starts_with("Tract 125")
+  expect screen_after("t5\rt").contains("399: ___")
+}
+
+test "q quits from the prompt" {
+  var app = App.new(), session = ui.Session.new((80, 24))
+  session.send_keys("\rt1q")
+  _ = session.render((edit provider) => with ui.View = edit provider { show(edit app) })
+  expect session.has_quit()
+}
+
+test "t does nothing behind another page" {
+  expect screen_after(each("wt", "?t") + "\r") == screen_after("")
+}
+
+// Returns the keys that arrange a fresh tract as its third hint says. They bring each deed up to
+// its row in turn, and nest it there if it isn't the first of its sale.
+fn keys_from_hint(number: catalog.Number) -> Text {
+  exercise = catalog.exercise_for(number)
+  var waiting = "ABCDEF"[..exercise.tract.deeds.size].char_list(), keys = ""
+  for sale in spelled_out(exercise).words() {
+    for index, lot in sale.char_list() {
+      rows = waiting.find(lot) else panic("the hint names each buyer once")
+      waiting.remove(rows)
+      keys += down.repeat(rows) + "e".repeat(rows) + (if index > 0 { right } else { "" }) + down
+    }
+  }
+
+  keys
+}
+
+test "a solved tract counts once, in its own level, and an empty entry passes over it" {
+  solved = "t\rhhh" + keys_from_hint(100)
+  expect title_after(solved) == "Tract 100 ✓ 1 of 100 solved in this level"
+
+  measured = catalog.exercise_for(100).tract.measured
+  expect screen_after(solved + "w" + down.repeat(80)).contains("= {measured} ft, as measured")
+
+  restarted = solved + "r" + up.repeat(play(solved).0.attempt().selected)
+  again = restarted + keys_from_hint(100)
+  expect screen_after(again).contains("Solved") and title_after(again) == title_after(solved)
+  expect title_after(each(again, restarted) + "t\r") == "Tract 101 1 of 100 solved in this level"
+  expect title_after(again + "t200\r") == "Tract 200 0 of 100 solved in this level"
+  expect title_after("t101\r" + keys_from_hint(101) + "t\r").starts_with("Tract 100")
+}
+
+test "a tract and an exercise each keep their own arrangement, history and check mark" {
+  keys = "t300\rlt1\rlt300\r"
+  expect notation(play(keys).0.attempt().arrangement).starts_with("B A C D E")
+  expect notation(play(keys + "u").0.attempt().arrangement).starts_with("A B C D E")
+  expect screen_after(keys + "ut1\r").contains("Solved")
+  expect title_after(keys + "ut1\r") == "The Short Tract ✓ 2 3 4 5 6 7 8 9 10"
+}
+
+test "the third hints solve all 300 tracts in one sitting, and then an empty entry means 100" {
+  set_time_limit(120s)
+  var app = App.new(), session = ui.Session.new((80, 24))
+  session.send_keys("\r")
+  for number in 100..400 {
+    session.send_keys("t\r" + keys_from_hint(number))
+    screen =
+      session.render((edit provider) => with ui.View = edit provider { show(edit app) }).text()
+    expect screen.contains("Tract {number}") and screen.contains("Solved")
+    expect screen.contains("✓   {number % 100 + 1} of 100")
+  }
+
+  app.submit(none)
+  expect app.current == 100
+}
+
 type Columns = Int where 0 <= it <= 140
 type Rows = Int where 0 <= it <= 50
 
 test "no keys break the screen, at any size" (choices: List<u8>, columns: Columns, rows: Rows) {
-  keys = [up, down, left, right, "e", "l", "u", "r", "h", "n", "p", "w", "?", "\r"]
+  keys = [
+    up,
+    down,
+    left,
+    right,
+    "e",
+    "l",
+    "u",
+    "r",
+    "h",
+    "n",
+    "p",
+    "w",
+    "?",
+    "\r",
+    "t",
+    "t24",
+    "3",
+    "\x7f",
+  ]
   typed = choices.first_items(60).map(choice => keys[choice % keys.size]).join("")
   expect screen_after(typed, size: (columns, rows)).lines().size <= rows
 }
