@@ -10,14 +10,15 @@ const rules: List<Section> = [
     lines: [
       "A strip of land along a road was sold off long ago. The deeds survive, and so do a few "
         + "corner markers, but the dates are lost. Arrange the sales so that a boundary falls "
-        + "exactly on every marker. Any such arrangement wins.",
+        + "exactly on every marker. Any such arrangement wins. On the puzzle, press t to go to a "
+        + "practice tract, from 100 to 399.",
     ],
   },
   Section {
     heading: "Earlier deeds are satisfied first",
     lines: [
-      "A deed calls for ground by measuring from the tract's west or east corner. It gets whatever "
-        + "part of that ground is still unsold. Ground that no sale calls for is left as a gap.",
+      "A deed calls for ground by measuring from the west or east corner, and gets whatever of it "
+        + "is still unsold. What no sale calls for is a gap.",
     ],
   },
   Section {
@@ -32,7 +33,10 @@ const rules: List<Section> = [
   },
   Section {
     heading: "These rules are simplified",
-    lines: ["Real boundaries also depend on recording, possession and local law."],
+    lines: [
+      "For one, a subdivision shares ground that it lost to an earlier deed.",
+      "Real boundaries also depend on recording, possession and local law.",
+    ],
   },
 ]
 

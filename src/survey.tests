@@ -32,7 +32,7 @@ test "a deed gets nothing if all of its ground was sold before, and never passes
   expect widths(tract, "B A") == [170, 20]
 }
 
-// NOTES.md asks the owner whether this is wanted. No exercise goes so far.
+// The owner accepts this as a simplification. No exercise or practice tract goes so far.
 test "a subdivision that loses much ground can shift a lot wholly off its own call" {
   tract = tract_of(200, 200, [
     :from_west(0, 100),

@@ -202,6 +202,10 @@ test "the rules say which deeds nest, and fit in 80 by 24" {
   rules = screen_after("?").replace("│", "").words().list().join(" ")
   expect rules.contains("Neighbors meet at a line or overlap in part, on paper.")
   expect rules.contains("A deed that on paper lies wholly inside another is always sold alone")
+  expect rules.contains("press t to go to a practice tract")
+  expect rules.contains(
+    "simplified For one, a subdivision shares ground that it lost to an earlier"
+  )
   expect rules.contains("possession and local law.")
 }
 
