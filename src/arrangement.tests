@@ -1,6 +1,6 @@
 import ./course { exercises }
 import ./ground { Feet }
-import ./helpers { arranged, notation, reachable, tract_of }
+import ./helpers { all_numbers, arranged, each_of, notation, reachable, tract_of }
 import ./tract { Description }
 
 // Returns a tract of deeds that are 10 ft wide and side by side.
@@ -104,7 +104,8 @@ fn check_advice(message: Str, arrangement: Arrangement, deed: DeedId) {
 }
 
 test "in every arrangement of every exercise, a refusal's advice works" {
-  tract = exercises[each(0..exercises.size)].tract
+  set_time_limit(120s)
+  tract = each_of(all_numbers).tract
   for arrangement in reachable(tract) {
     for deed in 0..tract.deeds.size {
       for move in Move.all {

@@ -2,21 +2,21 @@
 import ./app { App }
 import ./arrangement { Move, SaleId }
 import ./attempt { Action }
-import ./course { exercises }
-import ./helpers { reachable }
+import ./catalog { Number }
+import ./helpers { actions_from_hint, reachable, sampled_numbers }
 import ./scale { Scale }
 import ./view
 
 // Calls `visit` after each action that's open to the player in this exercise, and after undoing it.
-fn play_everything(exercise: Size, visit: fn(App)) {
+fn play_everything(number: Number, visit: fn(App)) {
   var app = App.new(), seen = Set<List<SaleId>>()
   app.page = :board
-  app.change_exercise(exercise)
+  app.open(number)
   visit(app)
   app.apply(:undo)
   visit(app)
   play_from(edit app, edit seen, visit)
-  expect seen.size == reachable(exercises[exercise].tract).size
+  expect seen.size == reachable(app.attempt().exercise.tract).size
 }
 
 fn play_from(edit app: App, edit seen: Set<List<SaleId>>, visit: fn(App)) {
@@ -72,7 +72,7 @@ fn check_nothing_is_cut_off(app: App) {
 test "every notice fits in 80 by 24, whether or not the exercise is solved" {
   set_time_limit(120s)
   var checked = Set<(Bool, Text)>()
-  play_everything(each(0..exercises.size), app => {
+  play_everything(sampled_numbers[each(0..sampled_numbers.size)], app => {
     // Only these two change how many rows an exercise needs.
     shown = (app.attempt().is_solved(), app.attempt().notice)
     if not checked.has(shown) { check_nothing_is_cut_off(app) }
@@ -188,7 +188,7 @@ fn check_map(lines: [Str], attempt: Attempt) {
 test "for every arrangement, the map, the table and the markers show what's on the ground" {
   set_time_limit(120s)
   var checked = Set<(List<SaleId>, DeedId)>()
-  play_everything(each(0..exercises.size), app => {
+  play_everything(sampled_numbers[each(0..sampled_numbers.size)], app => {
     // The selection decides which sale's call is underlined.
     shown = (app.attempt().arrangement.sale_of, app.attempt().selected)
     if checked.has(shown) { return }
@@ -198,4 +198,22 @@ test "for every arrangement, the map, the table and the markers show what's on t
     check_table_and_markers(screen.lines(), app.attempt())
     check_map(screen.lines(), app.attempt())
   })
+}
+
+test "every practice tract is shown whole, with each hint, on the way to its solution and back" {
+  set_time_limit(120s)
+  var app = App.new()
+  app.submit(each(100..400))
+
+  hints: List<Action> = [:hint, :hint, :hint]
+  for action in hints + actions_from_hint(app.attempt().exercise) + hints + [:restart, :undo] {
+    app.apply(action)
+    screen = screen_of(app)
+    check_nothing_is_cut_off(app)
+    check_table_and_markers(screen.lines(), app.attempt())
+    check_map(screen.lines(), app.attempt())
+    expect screen.contains("═ {app.attempt().exercise.road}: ")
+  }
+
+  expect app.attempt().is_solved()
 }

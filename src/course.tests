@@ -1,5 +1,5 @@
 import ./arrangement { Arrangement }
-import ./helpers { arranged, notation, reachable }
+import ./helpers { all_numbers, arranged, each_of, notation, reachable }
 import ./survey
 
 // For each exercise, the answer that its hints lead to, and how many arrangements match its
@@ -39,7 +39,8 @@ test "all of an exercise's solutions give everyone some ground, and the same gro
 }
 
 test "no arrangement moves a deed wholly outside its own call" {
-  tract = exercises[each(0..exercises.size)].tract
+  set_time_limit(120s)
+  tract = each_of(all_numbers).tract
   var strays = List<Text>()
   for arrangement in reachable(tract) {
     parcels = survey.lay_out(tract, arrangement).strip.parcels

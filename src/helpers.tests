@@ -1,8 +1,20 @@
 // Helpers that the tests of several modules share.
 import ./arrangement { Arrangement, Move }
+import ./attempt { Action }
+import ./catalog { Number }
 import ./exercise { Exercise, Marker }
 import ./ground { Feet, Station }
 import ./tract { Deed, Description, Tract }
+
+pub const all_numbers: List<Number> = [1, 100, 200, 300].flat_map(first => catalog.series_of(first))
+
+// For the tests that take too long on all of them. slow/all-tracts.sh runs those on the rest.
+pub const sampled_numbers: List<Number> = all_numbers[..10] + [100, 199, 200, 299, 300, 399]
+
+// Runs the calling test once for each of these exercises and practice tracts.
+pub fn each_of(numbers: [Number]) -> Exercise {
+  catalog.exercise_for(numbers[each(0..numbers.size)])
+}
 
 pub fn tract_of(on_paper: Feet, measured: Feet, descriptions: [Description]) -> Tract {
   Tract {
@@ -60,4 +72,22 @@ pub fn spelled_out(exercise: Exercise) -> Text {
   })
 
   sales.join(" ")
+}
+
+// Returns the actions that arrange a fresh tract as its third hint says. They bring each deed up to
+// its row in turn, and nest it there if it isn't the first of its sale.
+pub fn actions_from_hint(exercise: Exercise) -> List<Action> {
+  var waiting = "ABCDEF"[..exercise.tract.deeds.size].char_list(), actions = List<Action>()
+  for sale in spelled_out(exercise).words() {
+    for index, lot in sale.char_list() {
+      rows = waiting.find(lot) else panic("the hint names each buyer once")
+      waiting.remove(rows)
+      actions.grow_by(rows, :select_next)
+      actions.grow_by(rows, :move(:earlier))
+      if index > 0 { actions.push(:move(:nest)) }
+      actions.push(:select_next)
+    }
+  }
+
+  actions
 }

@@ -1,9 +1,10 @@
 import ./course { exercises }
-import ./helpers { reachable }
+import ./helpers { all_numbers, each_of, reachable }
 import ./survey
 
 test "every parcel and gap can be seen, and a line is under a marker only if it matches" {
-  exercise = exercises[each(0..exercises.size)]
+  set_time_limit(120s)
+  exercise = each_of(all_numbers)
   width = each(78, 131)
   scale = Scale.fit(exercise, width) else panic("the exercise fits")
   expect scale.column(0) == 0 and scale.column(exercise.tract.measured) == width - 1

@@ -1,6 +1,6 @@
 // A Session runs the view with no terminal.
 import ./course
-import ./helpers { notation, spelled_out }
+import ./helpers { actions_from_hint, notation }
 import ./worksheet
 
 const up = "\x1b[A"
@@ -269,20 +269,14 @@ test "t does nothing behind another page" {
   expect screen_after(each("wt", "?t") + "\r") == screen_after("")
 }
 
-// Returns the keys that arrange a fresh tract as its third hint says. They bring each deed up to
-// its row in turn, and nest it there if it isn't the first of its sale.
 fn keys_from_hint(number: catalog.Number) -> Text {
-  exercise = catalog.exercise_for(number)
-  var waiting = "ABCDEF"[..exercise.tract.deeds.size].char_list(), keys = ""
-  for sale in spelled_out(exercise).words() {
-    for index, lot in sale.char_list() {
-      rows = waiting.find(lot) else panic("the hint names each buyer once")
-      waiting.remove(rows)
-      keys += down.repeat(rows) + "e".repeat(rows) + (if index > 0 { right } else { "" }) + down
-    }
-  }
+  keys = actions_from_hint(catalog.exercise_for(number)).map(action => match action {
+    :move(:earlier) => "e"
+    :move(:nest) => right
+    else => down
+  })
 
-  keys
+  keys.join("")
 }
 
 test "a solved tract counts once, in its own level, and an empty entry passes over it" {

@@ -1,5 +1,5 @@
 import ./course { exercises }
-import ./helpers { arranged, reachable }
+import ./helpers { arranged, each_of, reachable, sampled_numbers }
 import ./strip { Parcel }
 
 test "a later deed's steps take off what the earlier one holds" {
@@ -78,7 +78,7 @@ fn check_sums(line: Str) -> F64? {
 
 test "for every arrangement, each sum is right and the steps lead to what's on the ground" {
   set_time_limit(120s)
-  exercise = exercises[each(0..exercises.size)]
+  exercise = each_of(sampled_numbers)
   for arrangement in reachable(exercise.tract) {
     laid_out = survey.lay_out(exercise.tract, arrangement)
     sections = work_out(exercise, arrangement)
@@ -143,7 +143,7 @@ fn check_call(steps: [Text], tract: Tract, lots: [DeedId], earlier: [Parcel]) {
 
 test "for every arrangement, the stations that are printed are those on the ground" {
   set_time_limit(120s)
-  exercise = exercises[each(0..exercises.size)]
+  exercise = each_of(sampled_numbers)
   tract = exercise.tract
   for arrangement in reachable(tract) {
     sections = work_out(exercise, arrangement)
@@ -172,7 +172,7 @@ test "for every arrangement, the stations that are printed are those on the grou
 
 test "for every arrangement, each step names its own buyer and quotes that deed's figures" {
   set_time_limit(120s)
-  exercise = exercises[each(0..exercises.size)]
+  exercise = each_of(sampled_numbers)
   tract = exercise.tract
   for arrangement in reachable(tract) {
     sections = work_out(exercise, arrangement)
@@ -215,7 +215,7 @@ fn expected_finding(station: Feet, tract: Tract, parcels: [Parcel]) -> Text {
 
 test "for every arrangement, each marker's finding is right" {
   set_time_limit(120s)
-  exercise = exercises[each(0..exercises.size)]
+  exercise = each_of(sampled_numbers)
   for arrangement in reachable(exercise.tract) {
     strip = survey.lay_out(exercise.tract, arrangement).strip
     sections = work_out(exercise, arrangement)

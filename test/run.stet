@@ -13,6 +13,11 @@ fn wait_for(terminal: net.Conn, edit screen: tui.Pane, text: Str) {
   }
 }
 
+fn check_was_quick(step: Str, since: MonotonicTime) {
+  taken = Clock.monotonic() - since
+  if taken > 250ms { panic("{step} took {taken}") }
+}
+
 fn main() {
   program = settings.program("PROGRAM") else panic("PROGRAM isn't set")
   options = exec.Start {
@@ -23,16 +28,27 @@ fn main() {
     input_permit: exec.any_input(),
   }
 
+  started = Clock.monotonic()
   :started(child) = exec.start(program, options) else panic("it didn't start")
   terminal = Exec.stream(child, :input) else panic("it has no terminal")
   var screen = tui.Pane.new(80, 24, 0)
   wait_for(terminal, edit screen, "The rules")
+  check_was_quick("starting", started)
   terminal.add("\r".bytes)
   wait_for(terminal, edit screen, "✗ Iron pipe")
   terminal.add("l".bytes)
   wait_for(terminal, edit screen, "Solved")
   terminal.add("w".bytes)
   wait_for(terminal, edit screen, "Ames gets 108.40 ft")
+  terminal.add("w".bytes)
+
+  for number in 100..400 {
+    asked = Clock.monotonic()
+    terminal.add("t{number}\r".bytes)
+    wait_for(terminal, edit screen, "Tract {number}")
+    check_was_quick("opening {number}", asked)
+  }
+
   terminal.add("q".bytes)
 
   // Read to the end, since it can't end while the terminal's buffer is full.
