@@ -37,6 +37,9 @@ pub fn Exercise.is_solved_by(self, arrangement: Arrangement) -> Bool {
 
 pub fn is_solution(tract: Tract, markers: [Marker], arrangement: Arrangement) -> Bool {
   proved require arrangement.is_for(tract)
+  claim result == every marker in markers {
+    survey.lay_out(tract, arrangement).strip.is_boundary(marker.station)
+  }
 
   strip = survey.lay_out(tract, arrangement).strip
   markers.all(marker => strip.has_boundary(marker.station))

@@ -31,6 +31,19 @@ const mishaps: List<Text> = [
 
 // Draws until a tract passes vetting.
 pub fn exercise_for(number: TractNumber) -> Exercise {
+  // The markers settle the ground.
+  claim every one: Arrangement, other: Arrangement {
+    if one.is_for(result.tract)
+        and other.is_for(result.tract)
+        and result.is_solved_by(one)
+        and result.is_solved_by(other) {
+      vetting.is_same_ground(
+        survey.lay_out(result.tract, one).strip,
+        survey.lay_out(result.tract, other).strip,
+      )
+    }
+  }
+
   var rng = random.stream(seed, number)
   subdivisions = number / 100 - 1
 

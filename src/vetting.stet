@@ -1,7 +1,7 @@
 // What a tract and its markers have to be, before they're set for practice.
 import ./arrangement { Arrangement }
 import ./exercise { Marker }
-import ./ground { Span }
+import ./ground { Feet, Span }
 import ./strip { DeedId, Strip }
 import ./survey
 import ./tract { Tract }
@@ -24,31 +24,91 @@ pub data AnswerKey { solutions: List<Arrangement>, precedence: Precedence }
 
 // Tries every arrangement, and fails with the first flaw that it finds.
 pub fn vet(tract: Tract, markers: [Marker], subdivisions: Size) -> AnswerKey {
+  // The key has every solution, and nothing else.
+  claim if succeeds {
+    result.solutions.size > 0 and every solution in result.solutions {
+      solution.is_for(tract) and exercise.is_solution(tract, markers, solution)
+    }
+  }
+
+  claim if succeeds {
+    every arrangement: Arrangement {
+      if arrangement.is_for(tract) and exercise.is_solution(tract, markers, arrangement) {
+        result.solutions.has(arrangement)
+      }
+    }
+  }
+
+  claim if succeeds {
+    every solution in result.solutions {
+      is_same_ground(
+        survey.lay_out(tract, result.solutions[0]).strip,
+        survey.lay_out(tract, solution).strip,
+      )
+    }
+  }
+
   if not is_believable(tract) { fail Flaw.unbelievable }
   if not fits_the_screen(tract, markers) { fail Flaw.crowded }
   if exercise.is_solution(tract, markers, Arrangement.new(tract)) { fail Flaw.starts_solved }
 
-  arrangements = Arrangement.all(tract)
-  solutions = arrangements.filter(candidate => exercise.is_solution(tract, markers, candidate))
+  solutions = solutions_of(tract, markers)
   solution = solutions.first() else fail Flaw.unsolvable
-  strip = survey.lay_out(tract, solution).strip
-  for other in solutions {
-    if not has_same_parcels(strip, survey.lay_out(tract, other).strip) {
-      fail Flaw.unsettled_ground
-    }
-  }
-
+  if not is_settled(tract, solutions) { fail Flaw.unsettled_ground }
   if solutions.any(other => other.subdivision_count() != subdivisions) {
     fail Flaw.wrong_subdivisions
   }
 
+  strip = survey.lay_out(tract, solution).strip
   if any deed in 0..tract.deeds.size { strip.width_held(deed) == 0 } { fail Flaw.landless_buyer }
   precedence = shared_precedence(solutions, tract.deeds.size) else fail Flaw.order_is_free
-  for arrangement in arrangements {
-    if has_stray_lot(tract, survey.lay_out(tract, arrangement).strip) { fail Flaw.stray_lot }
+  if can_stray(tract) { fail Flaw.stray_lot }
+  AnswerKey { solutions, precedence }
+}
+
+fn solutions_of(tract: Tract, markers: [Marker]) -> List<Arrangement> {
+  claim every solution in result {
+    solution.is_for(tract) and exercise.is_solution(tract, markers, solution)
   }
 
-  AnswerKey { solutions, precedence }
+  claim every arrangement: Arrangement {
+    if arrangement.is_for(tract) and exercise.is_solution(tract, markers, arrangement) {
+      result.has(arrangement)
+    }
+  }
+
+  arrangements = Arrangement.all(tract)
+  var solutions = List<Arrangement>()
+  for at, arrangement in arrangements {
+    invariant every done in 0..at {
+      if exercise.is_solution(tract, markers, arrangements[done]) {
+        solutions.has(arrangements[done])
+      }
+    }
+
+    if exercise.is_solution(tract, markers, arrangement) { solutions.push(arrangement) }
+  }
+
+  solutions
+}
+
+fn is_settled(tract: Tract, solutions: [Arrangement]) -> Bool {
+  proved require solutions.size > 0 and every solution in solutions { solution.is_for(tract) }
+  claim if result {
+    every solution in solutions {
+      is_same_ground(
+        survey.lay_out(tract, solutions[0]).strip,
+        survey.lay_out(tract, solution).strip,
+      )
+    }
+  }
+
+  first = survey.lay_out(tract, solutions[0]).strip
+  for solution in solutions {
+    if not has_same_parcels(first, survey.lay_out(tract, solution).strip) { return false }
+  }
+
+  true
 }
 
 fn is_believable(tract: Tract) -> Bool {
@@ -78,9 +138,24 @@ fn fits_the_screen(tract: Tract, markers: [Marker]) -> Bool {
   }
 }
 
+// Each buyer holds just the same hundredths in both.
+pub spec fn is_same_ground(one: Strip, other: Strip) -> Bool {
+  every deed: DeedId, station: Feet { one.holds(deed, station) == other.holds(deed, station) }
+}
+
 fn has_same_parcels(one: Strip, other: Strip) -> Bool {
+  claim if result { is_same_ground(one, other) }
+
   one.parcels.all(parcel => other.parcels.has(parcel))
     and other.parcels.all(parcel => one.parcels.has(parcel))
+}
+
+fn can_stray(tract: Tract) -> Bool {
+  for arrangement in Arrangement.all(tract) {
+    if has_stray_lot(tract, survey.lay_out(tract, arrangement).strip) { return true }
+  }
+
+  false
 }
 
 // Some deed holds ground, and none of it is within its own call.
