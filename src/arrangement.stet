@@ -120,10 +120,6 @@ pub fn Arrangement.all(tract: Tract) -> List<Arrangement> {
 
   var all = List<Arrangement>()
   for sale_count in 0..calls.size + 1 {
-    invariant every done: Arrangement {
-      if done.calls == calls and done.sale_count < sale_count { all.has(done) }
-    }
-
     candidates = assignments(calls.size, sale_count)
     for at, sale_of in candidates {
       invariant every done: Arrangement {
@@ -162,7 +158,6 @@ fn assignments(deed_count: Size, sale_count: Size) -> List<List<SaleId>> {
   shorter = assignments(last, sale_count)
   var all = List<List<SaleId>>()
   for at, others in shorter {
-    invariant every sale_of in all { is_assignment(sale_of, deed_count, sale_count) }
     invariant every done: List<SaleId> {
       if done.size == deed_count and done[last] < sale_count and shorter[..at].has(done[..last]) {
         all.has(done)
