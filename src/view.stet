@@ -129,7 +129,9 @@ fn prompt_page(edit app: App, digits: Str) {
     }
   }
 
-  if digits.size > 0 and ui.is_pressed(:backspace) { app.page = :prompt(digits[..digits.size - 1]) }
+  // Some terminals send Ctrl-H for Backspace.
+  erases = ui.is_pressed(:backspace) or ui.is_pressed(:char('h'), mods: :ctrl)
+  if erases and digits.size > 0 { app.page = :prompt(digits[..digits.size - 1]) }
   if ui.is_pressed(:escape) { app.page = :board }
   if ui.is_pressed(:enter) { app.submit(digits.to_int()) }
 }

@@ -254,7 +254,7 @@ test "the board's keys do nothing at the prompt, and Esc cancels it" {
 test "the prompt takes three digits, and Backspace erases one" {
   expect screen_after("t\x7f1234").contains("399: 123")
     and screen_after("t1234\x7f").contains("399: 12_")
-  expect title_after("t1234\x7f5\r").starts_with("Tract 125")
+  expect title_after("t1234" + each("\x7f", "\x08") + "5\r").starts_with("Tract 125")
   expect screen_after("t5\rt").contains("399: ___")
 }
 
