@@ -56,6 +56,8 @@ An exercise here is one of the course's ten, or one of the 300 practice tracts.
   keeps its arrangement, and its check mark once it has been solved, until the program ends.
 - A practice tract counts as solved, in the title bar and for an empty entry at the prompt, once it
   has its check mark, however it's arranged now.
+- A practice tract's deeds leave no gap on paper, and its story also gives the number of buyers and
+  says whether the tract is short or long.
 - The prompt ignores leading zeros and a fourth digit. Its refusal takes the place of the notice until
   the next action or change of exercise.
 - The map stretches short distances so that they can be seen. A line is drawn under a marker only if
