@@ -1,7 +1,11 @@
 # Notes
 
 ## Open questions
-None.
+- Who should get the odd hundredths when a subdivision's rounded shares don't add up to its ground?
+  The ticket doesn't say. In exercise 6's solution they come to 256.89 of 256.90 ft, and elsewhere they
+  come to too much. Laid off as they are, they'd break rule 1, 2 or 3, so a lot is adjusted, as under
+  "Other rules". Giving the difference to the last lot, or by the largest remainder, would be easier to
+  teach, but would leave some tracts unsolvable unless their markers moved (rules 6 and 18).
 
 ## What must always hold
 An exercise here is one of the course's ten, or one of the 300 practice tracts.
@@ -38,14 +42,20 @@ An exercise here is one of the course's ten, or one of the 300 practice tracts.
 19. Each level has both numbers of deeds, all three wordings, 25 or more short tracts, 25 or more long
     ones, and 10 or more that leave a gap when solved. No arrangement solves over a third of a level.
 20. The program starts, and any tract opens, within a quarter of a second.
+21. Every lot's share can be checked by itself, with one multiplication and one division that are
+    printed on the arithmetic page. The lot gets just that, unless its subdivision's shares don't add
+    up to its ground. Then the page also prints each hundredth that's added or taken off.
 
 ## Other rules
 - A subdivision calls for everything between its outermost lines.
 - Subdivisions are one level deep, so nesting one into another merges them.
 - A deed lies wholly inside another even if they share one line or both. Pressing → on it gives that
   reason, even when there's no sale above.
-- In a subdivision, each line is rounded to the nearest hundredth, with a half going east. A lot's
-  width is the difference between its lines.
+- A lot's share is its width on paper, times its subdivision's ground, divided by the lots' total on
+  paper. Only the answer is rounded, to the nearest hundredth, with a half going up.
+- If the shares miss the ground by some hundredths, just that many lots gain or lose a hundredth each.
+  They're the first, from the west, that would do so if every line were put on the hundredth nearest
+  its exact place, with a half going east.
 - A deed whose ground was all sold before gets nothing. One that an earlier deed cuts through gets
   the pieces on both sides, and so may a lot in a subdivision.
 - A subdivision shares ground lost to earlier deeds as it shares a shortage, wherever that ground is.
