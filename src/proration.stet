@@ -10,9 +10,43 @@ fn proportion(available: Feet, part: Feet, whole: Feet) -> Feet {
   available.mul_div(part.units, whole.units, :half_up) else panic("a share fits as its whole does")
 }
 
-// Divides `available` among lots that have these widths on paper. It's the line after each lot
-// that's rounded, and not the lot's width, so rounding never loses or invents a hundredth.
+// Prorates each lot on its own. These shares may add up to a little more or less than `available`.
+pub fn own_shares(available: Feet, widths: [Feet]) -> List<Feet> {
+  require available >= 0 and widths.size > 0 and widths.all(width => width > 0)
+  claim result.size == widths.size
+  claim every lot, share in result { is_rounded(share, available, widths[lot], widths.sum()) }
+
+  whole = widths.sum()
+  widths.map(width => proportion(available, width, whole))
+}
+
+// Divides `available` among lots that have these widths on paper. Each gets its own share, except
+// that one lot is adjusted for each hundredth that rounding would otherwise lose or invent.
 pub fn prorate(available: Feet, widths: [Feet]) -> List<Feet> {
+  require available >= 0 and widths.size > 0 and widths.all(width => width > 0)
+  claim result.size == widths.size and result.sum() == available
+  claim every share in result { share >= 0 }
+  claim every lot, share in result { is_fair(share, available, widths[lot], widths.sum()) }
+  claim keeps_own_shares(result, available, widths)
+
+  var shares = own_shares(available, widths)
+  var left_over = available - shares.sum()
+  if left_over == 0 { return shares }
+
+  // Markers in exercise 6 and in several practice tracts depend on which lots are adjusted.
+  for lot, width in widths_between_rounded_lines(available, widths) {
+    change = width - shares[lot]
+    if (change > 0 and left_over > 0) or (change < 0 and left_over < 0) {
+      shares[lot] = width
+      left_over -= change
+    }
+  }
+
+  shares
+}
+
+// Rounds the line after each lot, and not the lot's width, so these always add up.
+fn widths_between_rounded_lines(available: Feet, widths: [Feet]) -> List<Feet> {
   require available >= 0 and widths.size > 0 and widths.all(width => width > 0)
   claim result.size == widths.size and result.sum() == available
   claim every share in result { share >= 0 }
@@ -43,9 +77,26 @@ pub spec fn is_fair(share: Feet, available: Feet, width: Feet, whole: Feet) -> B
   -whole.units < share.units * whole.units - available.units * width.units < whole.units
 }
 
-// The line after each lot is on the hundredth nearest its exact place, and a half goes east. So
-// the lots' small errors never build up along the road.
-pub spec fn has_rounded_lines(shares: [Feet], available: Feet, widths: [Feet]) -> Bool {
+// Each lot has its own share, or else a hundredth more if those come to too little, or a hundredth
+// less if they come to too much.
+pub spec fn keeps_own_shares(shares: [Feet], available: Feet, widths: [Feet]) -> Bool {
+  own = widths.map(width => nearest_hundredths(available, width, widths.sum()))
+  left_over = available.units - own.sum()
+  shares.size == widths.size and every lot, share in shares {
+    share.units == own[lot] or share.units == own[lot] + left_over.sign()
+  }
+}
+
+spec fn nearest_hundredths(available: Feet, width: Feet, whole: Feet) -> Int {
+  if whole > 0 {
+    (2 * width.units * available.units + whole.units) / (2 * whole.units)
+  } else {
+    0
+  }
+}
+
+// The line after each lot is on the hundredth nearest its exact place, and a half goes east.
+spec fn has_rounded_lines(shares: [Feet], available: Feet, widths: [Feet]) -> Bool {
   shares.size == widths.size and every count in 1..=shares.size {
     is_rounded(shares[..count].sum(), available, widths[..count].sum(), widths.sum())
   }
@@ -60,8 +111,21 @@ test "a shortage or a surplus is shared by width" {
   expect prorate(306, [100, 50, 150]) == [102, 51, 153]
 }
 
+test "each lot is rounded on its own, with a half going up" {
+  expect prorate(402.75, [70, 95, 80, 65, 110]) == [67.13, 91.10, 76.71, 62.33, 105.48]
+}
+
 test "odd hundredths go where the rounded lines put them" {
   expect prorate(100, [50, 50, 50]) == [33.33, 33.34, 33.33]
   expect prorate(0.01, [50, 50]) == [0.01, 0]
   expect prorate(0, [50, 50]) == [0, 0]
+}
+
+test "only one lot is adjusted for each odd hundredth" {
+  expect own_shares(100.02, [50, 50, 50, 50]) == [25.01, 25.01, 25.01, 25.01]
+  expect prorate(100.02, [50, 50, 50, 50]) == [25.01, 25, 25.01, 25]
+
+  // Rounding every line would change three of these.
+  expect own_shares(375, [85, 130, 75, 110]) == [79.69, 121.88, 70.31, 103.13]
+  expect prorate(375, [85, 130, 75, 110]) == [79.69, 121.87, 70.31, 103.13]
 }

@@ -37,7 +37,7 @@ spec fn is_shared_fairly(strip: Strip, sale: Sale) -> Bool {
   sale.shares.size == sale.lots.size
     and sale.paper_widths.size == sale.lots.size
     and sale.shares.sum() == sale.available
-    and proration.has_rounded_lines(sale.shares, sale.available, sale.paper_widths)
+    and proration.keeps_own_shares(sale.shares, sale.available, sale.paper_widths)
     and every index, lot in sale.lots {
       strip.hundredths_held(lot) == sale.shares[index].units
         and proration.is_fair(

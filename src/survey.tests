@@ -60,6 +60,25 @@ fn model_lines(wording: Wording, measured: Int) -> (Int, Int, Int) {
   }
 }
 
+// Rounds by counting the hundredths whose middles the exact share reaches.
+fn model_share(ground: Size, part: Int, whole: Int) -> Int {
+  List.filled_by(ground, at => at).count(at => (2 * at + 1) * whole <= 2 * ground * part)
+}
+
+fn model_shares(ground: Size, on_paper: [Int]) -> List<Int> {
+  whole = on_paper.sum()
+  lines = List.filled_by(on_paper.size + 1, at => model_share(ground, on_paper[..at].sum(), whole))
+  var shares = on_paper.map(width => model_share(ground, width, whole))
+  while shares.sum() != ground {
+    step = (ground - shares.sum()).sign()
+    wanted = List.filled_by(shares.size, lot => lines[lot + 1] - lines[lot] - shares[lot])
+    adjusted = wanted.find(step) else panic("the rounded lines span all the ground")
+    shares[adjusted] += step
+  }
+
+  shares
+}
+
 // A slow model of the rules, which hands out the frontage one hundredth at a time.
 fn model_holders(wordings: [Wording], sale_of: [Size], measured: Size) -> List<Size?> {
   var holders: List<Size?> = List.filled(measured, none)
@@ -72,16 +91,10 @@ fn model_holders(wordings: [Wording], sale_of: [Size], measured: Size) -> List<S
         and lots.any(lot => at < lines[lot].1)
     })
 
-    // Each free hundredth goes to the first lot whose exact east line reaches its middle.
-    whole = lots.sum(lot => lines[lot].2)
-    for rank, at in free {
-      var through = 0
-      for lot in lots {
-        through += lines[lot].2
-        if (2 * rank + 1) * whole > 2 * free.size * through { continue }
-        holders[at] = lot
-        break
-      }
+    var given = 0
+    for index, share in model_shares(free.size, lots.map(lot => lines[lot].2)) {
+      for at in free[given..given + share] { holders[at] = lots[index] }
+      given += share
     }
   }
 

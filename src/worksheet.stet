@@ -2,6 +2,7 @@
 import ./arrangement { Arrangement, SaleId }
 import ./exercise { Exercise, Marker }
 import ./ground { Feet, Span }
+import ./proration
 import ./strip { DeedId, Strip }
 import ./survey { Sale, Survey }
 import ./tract { Tract }
@@ -89,17 +90,42 @@ fn availability_steps(tract: Tract, laid_out: Survey, id: SaleId) -> List<Text> 
 fn proration_steps(tract: Tract, strip: Strip, sale: Sale) -> List<Text> {
   var lines: List<Text> = [
     "The lots' widths on paper: {total(sale.paper_widths)}",
-    "Prorate each running total, to the nearest hundredth:",
+    "Prorate each lot, to the nearest hundredth:",
   ]
 
+  buyers = sale.lots.map(lot => tract.deeds[lot].buyer)
   whole = sale.paper_widths.sum()
+  own_shares = proration.own_shares(sale.available, sale.paper_widths)
+  for index, width in sale.paper_widths {
+    lines.push("  {buyers[index]}: {width} × {sale.available} ÷ {whole} = {own_shares[index]}")
+  }
+
+  lines += adjustment_steps(sale, buyers, own_shares)
   for index, lot in sale.lots {
-    buyer = tract.deeds[lot].buyer
-    on_paper = sale.paper_widths[..index + 1].sum()
-    (before, through) = (sale.shares[..index].sum(), sale.shares[..index + 1].sum())
-    share = if index == 0 { through.text() } else { difference(through, before) }
-    lines.push("  through {buyer}, {on_paper} × {sale.available} ÷ {whole} = {through}")
-    lines.push("{buyer} gets {share} ft{location(strip, lot)}")
+    lines.push("{buyers[index]} gets {sale.shares[index]} ft{location(strip, lot)}")
+  }
+
+  lines
+}
+
+// Accounts for each lot that doesn't get just what its own sum gives.
+fn adjustment_steps(sale: Sale, buyers: [Text], own_shares: [Feet]) -> List<Text> {
+  if own_shares.sum() == sale.available { return [] }
+
+  var lines: List<Text> = [
+    "In all: {total(own_shares)}",
+    "The lots have to fill exactly {sale.available} ft, so adjust for rounding:",
+  ]
+
+  for index, share in sale.shares {
+    (buyer, own) = (buyers[index], own_shares[index])
+    if share > own {
+      lines.push("  {buyer} gains a hundredth: {total([own, share - own])}")
+    }
+
+    if share < own {
+      lines.push("  {buyer} loses a hundredth: {difference(own, own - share)}")
+    }
   }
 
   lines

@@ -22,11 +22,37 @@ test "a subdivision's steps prorate what's left" {
     "Width called for: 240.00 - 0.00 = 240.00",
     "Chapel already holds 140.00 to 190.00: 240.00 - 50.00 = 190.00",
     "The lots' widths on paper: 80.00 + 160.00 = 240.00",
-    "Prorate each running total, to the nearest hundredth:",
-    "  through Agnew, 80.00 × 190.00 ÷ 240.00 = 63.33",
+    "Prorate each lot, to the nearest hundredth:",
+    "  Agnew: 80.00 × 190.00 ÷ 240.00 = 63.33",
+    "  Baird: 160.00 × 190.00 ÷ 240.00 = 126.67",
     "Agnew gets 63.33 ft: 0.00 to 63.33",
-    "  through Baird, 240.00 × 190.00 ÷ 240.00 = 190.00",
-    "Baird gets 190.00 - 63.33 = 126.67 ft: 63.33 to 140.00, 190.00 to 240.00",
+    "Baird gets 126.67 ft: 63.33 to 140.00, 190.00 to 240.00",
+  ]
+}
+
+test "shares that come to too little are printed as they are, and then adjusted" {
+  expect work_out(exercises[5], arranged(exercises[5].tract, "D ABC"))[2].lines[10..] == [
+    "  Adair: 110.00 × 256.90 ÷ 270.00 = 104.66",
+    "  Blake: 70.00 × 256.90 ÷ 270.00 = 66.60",
+    "  Cross: 90.00 × 256.90 ÷ 270.00 = 85.63",
+    "In all: 104.66 + 66.60 + 85.63 = 256.89",
+    "The lots have to fill exactly 256.90 ft, so adjust for rounding:",
+    "  Blake gains a hundredth: 66.60 + 0.01 = 66.61",
+    "Adair gets 104.66 ft: 0.00 to 104.66",
+    "Blake gets 66.61 ft: 104.66 to 171.27",
+    "Cross gets 85.63 ft: 171.27 to 256.90",
+  ]
+}
+
+test "two halves both go up, and then the east lot gives a hundredth back" {
+  expect work_out(exercises[3], arranged(exercises[3].tract, "A BC"))[2].lines[7..] == [
+    "  Birch: 50.00 × 189.70 ÷ 200.00 = 47.43",
+    "  Cobb: 150.00 × 189.70 ÷ 200.00 = 142.28",
+    "In all: 47.43 + 142.28 = 189.71",
+    "The lots have to fill exactly 189.70 ft, so adjust for rounding:",
+    "  Cobb loses a hundredth: 142.28 - 0.01 = 142.27",
+    "Birch gets 47.43 ft: 100.00 to 147.43",
+    "Cobb gets 142.27 ft: 147.43 to 289.70",
   ]
 }
 
@@ -170,22 +196,48 @@ test "for every arrangement, the stations that are printed are those on the grou
   }
 }
 
+// Each lot has its own sum, from west to east, and an adjustment only where one is needed.
+fn check_proration(steps: [Text], tract: Tract, strip: Strip, sale: Sale) {
+  whole = sale.lots.sum(lot => tract.paper_width(lot))
+  var sums = List<Text>(), adjustments = List<Text>(), left_over = sale.available
+  for lot in sale.lots {
+    (buyer, width, held) = (tract.deeds[lot].buyer, tract.paper_width(lot), strip.width_held(lot))
+    thousandths = 10 * width.units * sale.available.units / whole.units
+    share = Feet.units((thousandths + 5) / 10)
+    if sale.lots.size > 1 {
+      sums.push("  {buyer}: {width} × {sale.available} ÷ {whole} = {share}")
+    }
+
+    if held > share {
+      adjustments.push("  {buyer} gains a hundredth: {share} + 0.01 = {held}")
+    }
+
+    if held < share {
+      adjustments.push("  {buyer} loses a hundredth: {share} - 0.01 = {held}")
+    }
+
+    left_over -= share
+  }
+
+  expect steps.filter(step => step.contains("×")) == sums
+  expect steps.filter(step => step.contains("a hundredth")) == adjustments
+  expect adjustments.size == left_over.units.abs()
+  expect steps.any(step => step.contains("adjust for rounding")) == (left_over != 0)
+}
+
 test "for every arrangement, each step names its own buyer and quotes that deed's figures" {
   set_time_limit(120s)
   exercise = each_of(sampled_numbers)
   tract = exercise.tract
   for arrangement in reachable(tract) {
     sections = work_out(exercise, arrangement)
-    for id, sale in survey.lay_out(tract, arrangement).sales {
+    laid_out = survey.lay_out(tract, arrangement)
+    for id, sale in laid_out.sales {
       steps = sections[id + 1].lines
-      whole = sale.lots.sum(lot => tract.paper_width(lot))
+      check_proration(steps, tract, laid_out.strip, sale)
       for index, lot in sale.lots {
         deed = tract.deeds[lot]
         expect steps[2 * index] == "{deed.buyer} calls for {deed.description}:"
-
-        part = sale.lots[..index + 1].sum(west => tract.paper_width(west))
-        prorated = "  through {deed.buyer}, {part} × {sale.available} ÷ {whole} ="
-        expect steps.any(step => step.starts_with(prorated)) == (sale.lots.size > 1)
       }
     }
   }
