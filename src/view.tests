@@ -318,6 +318,101 @@ test "the third hints solve all 300 tracts in one sitting, and then an empty ent
   expect app.current == 100
 }
 
+// Returns the lines of the arithmetic page, in a window so large that none wraps or scrolls.
+fn arithmetic_lines(keys: Str) -> List<Text> {
+  rows = screen_after(keys + "w", size: (100, 100)).lines().filter(row => row.contains("│"))
+  rows.map(row => copy row.replace("│", "").trim()).filter(line => not line.is_empty())
+}
+
+fn sums_after(keys: Str) -> List<Text> { arithmetic_lines(keys).filter(line => line.contains("×")) }
+
+test "each lot's sum uses its own width, and there's no running total" {
+  keys = "t4\r" + nest_next.repeat(2)
+  expect screen_after(keys).contains("Solved")
+  expect sums_after(keys) == [
+    "Avery: 100.00 × 289.70 ÷ 300.00 = 96.57",
+    "Birch: 50.00 × 289.70 ÷ 300.00 = 48.28",
+    "Cobb: 150.00 × 289.70 ÷ 300.00 = 144.85",
+  ]
+
+  lines = arithmetic_lines(keys)
+  expect lines.has("Birch gets 48.28 ft: 96.57 to 144.85")
+  expect not lines.any(line => line.contains("through"))
+}
+
+test "a share that ends in half a hundredth goes up" {
+  keys = "t8\r" + nest_next.repeat(4)
+  expect sums_after(keys)[0] == "Allen: 70.00 × 402.75 ÷ 420.00 = 67.13"
+  expect arithmetic_lines(keys).has("Burke gets 91.10 ft: 67.13 to 158.23")
+  expect table_rows(screen_after(keys)) == [
+    "1 ┬─ Allen 67.13",
+    "├─ Burke 91.10",
+    "├─ Chase 76.71",
+    "├─ Doyle 62.33",
+    "└─ Eaton 105.48",
+  ]
+}
+
+test "the map, the table and the findings follow each lot's own sum" {
+  keys = "t100\r" + nest_next.repeat(3)
+  expect sums_after(keys)[1] == "Bailey: 90.00 × 404.69 ÷ 430.00 = 84.70"
+
+  screen = screen_after(keys)
+  expect panel_words(screen).contains("Abel Bailey Curtis Drew 94.11 84.70 103.53 122.35")
+  expect table_rows(screen)
+    == ["1 ┬─ Abel 94.11", "├─ Bailey 84.70", "├─ Curtis 103.53", "└─ Drew 122.35"]
+  expect screen.lines().any(line => {
+    line.contains("Granite post") and line.contains("the nearest line is 0.88 ft to the west")
+  })
+}
+
+test "a lot in two pieces has one sum" {
+  keys = to_chapel + "ee" + (down + nest_next).repeat(2)
+  expect notation(play(keys).0.attempt().arrangement) == "C AB DE"
+  expect screen_after(keys).contains("Solved")
+  expect sums_after(keys) == [
+    "Agnew: 80.00 × 190.00 ÷ 240.00 = 63.33",
+    "Baird: 160.00 × 190.00 ÷ 240.00 = 126.67",
+    "Dove: 80.00 × 151.30 ÷ 140.00 = 86.46",
+    "Ellis: 60.00 × 151.30 ÷ 140.00 = 64.84",
+  ]
+  expect arithmetic_lines(keys).has("Baird gets 126.67 ft: 63.33 to 140.00, 190.00 to 240.00")
+}
+
+test "deeds that were sold alone have no such sum" {
+  keys = "t247\r" + keys_from_hint(247)
+  expect screen_after(keys).contains("Solved")
+  expect sums_after(keys)
+    == ["Bowen: 70.00 × 126.31 ÷ 190.00 = 46.54", "Conway: 120.00 × 126.31 ÷ 190.00 = 79.77"]
+}
+
+test "the first exercise's arithmetic, word for word" {
+  expect arithmetic_lines("l") == [
+    "The tract",
+    "Measured, less the paper frontage: 188.40 - 200.00 = -11.60 ft, a shortage",
+    "Lines are given in feet east of the west corner.",
+    "Sale 1: Bell",
+    "Bell calls for the east 80 ft:",
+    "from (188.40 - 80.00 = 108.40) to 188.40",
+    "Width called for: 188.40 - 108.40 = 80.00",
+    "Bell gets 80.00 ft: 108.40 to 188.40",
+    "Sale 2: Ames",
+    "Ames calls for the west 120 ft:",
+    "from 0.00 to 120.00",
+    "Width called for: 120.00 - 0.00 = 120.00",
+    "Bell already holds 108.40 to 120.00: 120.00 - 11.60 = 108.40",
+    "Ames gets 108.40 ft: 0.00 to 108.40",
+    "Gain or loss: ground held, less the width on paper",
+    "Ames: 108.40 - 120.00 = -11.60",
+    "Bell: 80.00 - 80.00 = 0.00",
+    "The check",
+    "Parcels: 108.40 + 80.00 = 188.40",
+    "Sold and unsold: 188.40 + 0.00 = 188.40 ft, as measured",
+    "The markers",
+    "Iron pipe at 108.40: on the line between Ames and Bell",
+  ]
+}
+
 type Columns = Int where 0 <= it <= 140
 type Rows = Int where 0 <= it <= 50
 
