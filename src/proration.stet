@@ -15,6 +15,9 @@ pub fn own_shares(available: Feet, widths: [Feet]) -> List<Feet> {
   require available >= 0 and widths.size > 0 and widths.all(width => width > 0)
   claim result.size == widths.size
   claim every lot, share in result { is_rounded(share, available, widths[lot], widths.sum()) }
+  claim every lot, share in result {
+    share.units == nearest_hundredths(available, widths[lot], widths.sum())
+  }
 
   whole = widths.sum()
   widths.map(width => proportion(available, width, whole))
@@ -34,7 +37,25 @@ pub fn prorate(available: Feet, widths: [Feet]) -> List<Feet> {
   if left_over == 0 { return shares }
 
   // Markers in exercise 6 and in several practice tracts depend on which lots are adjusted.
-  for lot, width in widths_between_rounded_lines(available, widths) {
+  between_lines = widths_between_rounded_lines(available, widths)
+  spec own = shares
+  spec odd = left_over
+  prove every lot, width in between_lines { -1 <= width.units - own[lot].units <= 1 }
+  for lot, width in between_lines {
+    invariant shares.sum() + left_over == available
+    invariant every at in lot..shares.size { shares[at] == own[at] }
+    invariant every at, share in shares {
+      share == own[at] or share.units == own[at].units + odd.units.sign()
+    }
+
+    // The lots still to come can always take up what's left over.
+    invariant left_over == 0
+      or if odd > 0 {
+        0 < left_over <= between_lines[lot..].sum() - own[lot..].sum()
+      } else {
+        between_lines[lot..].sum() - own[lot..].sum() <= left_over < 0
+      }
+
     change = width - shares[lot]
     if (change > 0 and left_over > 0) or (change < 0 and left_over < 0) {
       shares[lot] = width
