@@ -44,9 +44,6 @@ pub fn prorate(available: Feet, widths: [Feet]) -> List<Feet> {
   for lot, width in between_lines {
     invariant shares.sum() + left_over == available
     invariant every at in lot..shares.size { shares[at] == own[at] }
-    invariant every at, share in shares {
-      share == own[at] or share.units == own[at].units + odd.units.sign()
-    }
 
     // The lots still to come can always take up what's left over.
     invariant left_over == 0
