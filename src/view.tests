@@ -386,6 +386,64 @@ test "deeds that were sold alone have no such sum" {
     == ["Bowen: 70.00 × 126.31 ÷ 190.00 = 46.54", "Conway: 120.00 × 126.31 ÷ 190.00 = 79.77"]
 }
 
+test "without scrolling, the rules tell of rounding and of the odd hundredth" {
+  expect panel_words(screen_after("?")).contains(
+    "Shares are rounded to the hundredth. When they don't add up, a lot gains or loses a "
+      + "hundredth, which can move a line onto a marker."
+  )
+}
+
+test "the arithmetic says why it's Blake who gains a hundredth" {
+  keys = "t6\r" + nest_next.repeat(2) + "l"
+  expect screen_after(keys).contains("Solved")
+  expect table_rows(screen_after(keys))[2] == "├─ Blake 66.61"
+  expect arithmetic_lines(keys).join("\n").contains("""
+    Blake: 70.00 × 256.90 ÷ 270.00 = 66.60
+    Cross: 90.00 × 256.90 ÷ 270.00 = 85.63
+    In all: 104.66 + 66.60 + 85.63 = 256.89
+    The lots have to fill exactly 256.90 ft, so adjust for rounding:
+    To choose, try each lot from west to east until the shares add up.
+    Prorate the total paper width of the lots to its west.
+    Prorate that again with its own width added, and subtract.
+    If the difference is more than its own sum gave, the lot gets that.
+    Blake gains a hundredth: 66.60 + 0.01 = 66.61
+    The lots to the west: 110.00 × 256.90 ÷ 270.00 = 104.66
+    With this lot added: 180.00 × 256.90 ÷ 270.00 = 171.27
+    The difference: 171.27 - 104.66 = 66.61
+    """)
+}
+
+test "two lots that each lose a hundredth have three sums each" {
+  keys = "t265\r" + nest_next.repeat(3)
+  expect arithmetic_lines(keys).join("\n").contains("""
+    If the difference is less than its own sum gave, the lot gets that.
+    Bishop loses a hundredth: 100.63 - 0.01 = 100.62
+    The lots to the west: 55.00 × 385.00 ÷ 440.00 = 48.13
+    With this lot added: 170.00 × 385.00 ÷ 440.00 = 148.75
+    The difference: 148.75 - 48.13 = 100.62
+    Dorsey loses a hundredth: 126.88 - 0.01 = 126.87
+    The lots to the west: 295.00 × 385.00 ÷ 440.00 = 258.13
+    With this lot added: 440.00 × 385.00 ÷ 440.00 = 385.00
+    The difference: 385.00 - 258.13 = 126.87
+    Adams gets 48.13 ft
+    """)
+}
+
+test "shares that add up need no word about adjusting" {
+  expect arithmetic_lines("t4\r" + nest_next.repeat(2)).join("\n").contains("""
+    Width called for: 289.70 - 0.00 = 289.70
+    The lots' widths on paper: 100.00 + 50.00 + 150.00 = 300.00
+    Prorate each lot, to the nearest hundredth:
+    Avery: 100.00 × 289.70 ÷ 300.00 = 96.57
+    Birch: 50.00 × 289.70 ÷ 300.00 = 48.28
+    Cobb: 150.00 × 289.70 ÷ 300.00 = 144.85
+    Avery gets 96.57 ft: 0.00 to 96.57
+    Birch gets 48.28 ft: 96.57 to 144.85
+    Cobb gets 144.85 ft: 144.85 to 289.70
+    Gain or loss: ground held, less the width on paper
+    """)
+}
+
 test "the first exercise's arithmetic, word for word" {
   expect arithmetic_lines("l") == [
     "The tract",
