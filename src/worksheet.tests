@@ -196,33 +196,53 @@ test "for every arrangement, the stations that are printed are those on the grou
   }
 }
 
-// Each lot has its own sum, from west to east, and an adjustment only where one is needed.
+// Prorates as on a calculator, and returns the answer and the sum as it would be written.
+fn by_hand(width: Feet, available: Feet, whole: Feet) -> (Feet, Text) {
+  thousandths = 10 * width.units * available.units / whole.units
+  answer = Feet.units((thousandths + 5) / 10)
+  (answer, "{width} × {available} ÷ {whole} = {answer}")
+}
+
+// Works a sale as the page tells an apprentice to. That has to give what each lot holds, and the
+// page has to print each lot's own sum, the three behind each adjustment, and no others.
 fn check_proration(steps: [Text], tract: Tract, strip: Strip, sale: Sale) {
-  whole = sale.lots.sum(lot => tract.paper_width(lot))
-  var sums = List<Text>(), adjustments = List<Text>(), left_over = sale.available
-  for lot in sale.lots {
-    (buyer, width, held) = (tract.deeds[lot].buyer, tract.paper_width(lot), strip.width_held(lot))
-    thousandths = 10 * width.units * sale.available.units / whole.units
-    share = Feet.units((thousandths + 5) / 10)
-    if sale.lots.size > 1 {
-      sums.push("  {buyer}: {width} × {sale.available} ÷ {whole} = {share}")
-    }
-
-    if held > share {
-      adjustments.push("  {buyer} gains a hundredth: {share} + 0.01 = {held}")
-    }
-
-    if held < share {
-      adjustments.push("  {buyer} loses a hundredth: {share} - 0.01 = {held}")
-    }
-
-    left_over -= share
+  widths = sale.lots.map(lot => tract.paper_width(lot))
+  own = widths.map(width => by_hand(width, sale.available, widths.sum()))
+  var left_over = sale.available - own.sum(((share, _)) => share)
+  (verb, sign, comparison) = if left_over > 0 {
+    ("gains", "+", "more")
+  } else {
+    ("loses", "-", "less")
   }
 
-  expect steps.filter(step => step.contains("×")) == sums
-  expect steps.filter(step => step.contains("a hundredth")) == adjustments
-  expect adjustments.size == left_over.units.abs()
-  expect steps.any(step => step.contains("adjust for rounding")) == (left_over != 0)
+  for words in ["adjust for rounding", "west to east", "{comparison} than its own sum"] {
+    expect steps.any(step => step.contains(words)) == (left_over != 0)
+  }
+
+  var sums = List<Text>(), adjustments = List<Text>()
+  for index, lot in sale.lots {
+    (buyer, held) = (tract.deeds[lot].buyer, strip.width_held(lot))
+    (share, own_sum) = own[index]
+    if sale.lots.size > 1 { sums.push("  {buyer}: {own_sum}") }
+
+    (west, west_sum) = by_hand(widths[..index].sum(), sale.available, widths.sum())
+    (east, east_sum) = by_hand(widths[..index + 1].sum(), sale.available, widths.sum())
+    is_chosen = (left_over > 0 and east - west > share) or (left_over < 0 and east - west < share)
+    expect held == if is_chosen { east - west } else { share }
+    if not is_chosen { continue }
+
+    left_over -= held - share
+    adjustments += [
+      "  {buyer} {verb} a hundredth: {share} {sign} 0.01 = {held}",
+      "    The lots to the west: {west_sum}",
+      "    With this lot added: {east_sum}",
+      "    The difference: {east} - {west} = {held}",
+    ]
+  }
+
+  expect left_over == 0
+  expect steps.filter(step => ["×", "a hundredth", "difference:"].any(part => step.contains(part)))
+    == sums + adjustments
 }
 
 test "for every arrangement, each step names its own buyer and quotes that deed's figures" {
