@@ -1,11 +1,7 @@
 # Notes
 
 ## Open questions
-- Who should get the odd hundredths when a subdivision's rounded shares don't add up to its ground?
-  The ticket doesn't say. In exercise 6's solution they come to 256.89 of 256.90 ft, and elsewhere they
-  come to too much. Laid off as they are, they'd break rule 1, 2 or 3, so a lot is adjusted, as under
-  "Other rules". Giving the difference to the last lot, or by the largest remainder, would be easier to
-  teach, but would leave some tracts unsolvable unless their markers moved (rules 6 and 18).
+None.
 
 ## What must always hold
 An exercise here is one of the course's ten, or one of the 300 practice tracts.
@@ -45,6 +41,8 @@ An exercise here is one of the course's ten, or one of the 300 practice tracts.
 21. Every lot's share can be checked by itself, with one multiplication and one division that are
     printed on the arithmetic page. The lot gets just that, unless its subdivision's shares don't add
     up to its ground. Then the page also prints each hundredth that's added or taken off.
+22. Every hundredth that a lot gains or loses follows from sums printed on the arithmetic page.
+23. At 80 by 24, the rules page tells of rounding and of the odd hundredth without scrolling.
 
 ## Other rules
 - A subdivision calls for everything between its outermost lines.
@@ -53,9 +51,6 @@ An exercise here is one of the course's ten, or one of the 300 practice tracts.
   reason, even when there's no sale above.
 - A lot's share is its width on paper, times its subdivision's ground, divided by the lots' total on
   paper. Only the answer is rounded, to the nearest hundredth, with a half going up.
-- If the shares miss the ground by some hundredths, just that many lots gain or lose a hundredth each.
-  They're the first, from the west, that would do so if every line were put on the hundredth nearest
-  its exact place, with a half going east.
 - A deed whose ground was all sold before gets nothing. One that an earlier deed cuts through gets
   the pieces on both sides, and so may a lot in a subdivision.
 - A subdivision shares ground lost to earlier deeds as it shares a shortage, wherever that ground is.

@@ -27,6 +27,8 @@ const rules: List<Section> = [
       "Neighboring deeds can be nested into one sale, called a subdivision or a plat. It gets all "
         + "the unsold ground between its outermost lines, and its lots share that in proportion to "
         + "their widths on paper.",
+      "Shares are rounded to the hundredth. When they don't add up, a lot gains or loses a "
+        + "hundredth, which can move a line onto a marker.",
       "Neighbors meet at a line or overlap in part, on paper. A deed that on paper lies wholly "
         + "inside another is always sold alone, never nested.",
     ],

@@ -3,7 +3,7 @@ import ./ground { Feet }
 
 // Returns `available` × `part` ÷ `whole` to the nearest hundredth of a foot, with a half rounded
 // up.
-fn proportion(available: Feet, part: Feet, whole: Feet) -> Feet {
+pub fn proportion(available: Feet, part: Feet, whole: Feet) -> Feet {
   require available >= 0 and part >= 0 and whole > 0
   claim is_rounded(result, available, part, whole)
 
@@ -36,7 +36,8 @@ pub fn prorate(available: Feet, widths: [Feet]) -> List<Feet> {
   var left_over = available - shares.sum()
   if left_over == 0 { return shares }
 
-  // Markers in exercise 6 and in several practice tracts depend on which lots are adjusted.
+  // Markers in exercise 6 and in several practice tracts depend on which lots are adjusted, and the
+  // worksheet teaches it.
   between_lines = widths_between_rounded_lines(available, widths)
   spec own = shares
   spec odd = left_over

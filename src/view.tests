@@ -198,15 +198,18 @@ test "every line of each solution's arithmetic can be scrolled into view" {
   }
 }
 
-test "the rules say which deeds nest, and fit in 80 by 24" {
-  rules = screen_after("?").replace("│", "").words().list().join(" ")
+test "the rules say which deeds nest, and scroll to their end in 80 by 24" {
+  rules = panel_words(screen_after("?"))
   expect rules.contains("Neighbors meet at a line or overlap in part, on paper.")
   expect rules.contains("A deed that on paper lies wholly inside another is always sold alone")
   expect rules.contains("press t to go to a practice tract")
-  expect rules.contains(
+  expect rules.contains("These rules are simplified")
+
+  scrolled = panel_words(screen_after("?" + down + down))
+  expect scrolled.contains(
     "simplified For one, a subdivision shares ground that it lost to an earlier"
   )
-  expect rules.contains("possession and local law.")
+  expect scrolled.contains("possession and local law.")
 }
 
 test "the board's keys do nothing behind another page" {

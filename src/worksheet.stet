@@ -112,9 +112,14 @@ fn proration_steps(tract: Tract, strip: Strip, sale: Sale) -> List<Text> {
 fn adjustment_steps(sale: Sale, buyers: [Text], own_shares: [Feet]) -> List<Text> {
   if own_shares.sum() == sale.available { return [] }
 
+  comparison = if own_shares.sum() < sale.available { "more" } else { "less" }
   var lines: List<Text> = [
     "In all: {total(own_shares)}",
     "The lots have to fill exactly {sale.available} ft, so adjust for rounding:",
+    "  To choose, try each lot from west to east until the shares add up.",
+    "  Prorate the total paper width of the lots to its west.",
+    "  Prorate that again with its own width added, and subtract.",
+    "  If the difference is {comparison} than its own sum gave, the lot gets that.",
   ]
 
   for index, share in sale.shares {
@@ -126,9 +131,24 @@ fn adjustment_steps(sale: Sale, buyers: [Text], own_shares: [Feet]) -> List<Text
     if share < own {
       lines.push("  {buyer} loses a hundredth: {difference(own, own - share)}")
     }
+
+    if share != own { lines += choice_steps(sale, index) }
   }
 
   lines
+}
+
+// The three sums that show why a subdivision's lot, counted from the west, was adjusted.
+fn choice_steps(sale: Sale, index: Size) -> List<Text> {
+  (widths, available) = (sale.paper_widths, sale.available)
+  (before, through, whole) = (widths[..index].sum(), widths[..index + 1].sum(), widths.sum())
+  west = proration.proportion(available, before, whole)
+  east = proration.proportion(available, through, whole)
+  [
+    "    The lots to the west: {before} × {available} ÷ {whole} = {west}",
+    "    With this lot added: {through} × {available} ÷ {whole} = {east}",
+    "    The difference: {difference(east, west)}",
+  ]
 }
 
 fn location(strip: Strip, deed: DeedId) -> Text {

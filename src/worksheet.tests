@@ -37,7 +37,14 @@ test "shares that come to too little are printed as they are, and then adjusted"
     "  Cross: 90.00 × 256.90 ÷ 270.00 = 85.63",
     "In all: 104.66 + 66.60 + 85.63 = 256.89",
     "The lots have to fill exactly 256.90 ft, so adjust for rounding:",
+    "  To choose, try each lot from west to east until the shares add up.",
+    "  Prorate the total paper width of the lots to its west.",
+    "  Prorate that again with its own width added, and subtract.",
+    "  If the difference is more than its own sum gave, the lot gets that.",
     "  Blake gains a hundredth: 66.60 + 0.01 = 66.61",
+    "    The lots to the west: 110.00 × 256.90 ÷ 270.00 = 104.66",
+    "    With this lot added: 180.00 × 256.90 ÷ 270.00 = 171.27",
+    "    The difference: 171.27 - 104.66 = 66.61",
     "Adair gets 104.66 ft: 0.00 to 104.66",
     "Blake gets 66.61 ft: 104.66 to 171.27",
     "Cross gets 85.63 ft: 171.27 to 256.90",
@@ -50,7 +57,14 @@ test "two halves both go up, and then the east lot gives a hundredth back" {
     "  Cobb: 150.00 × 189.70 ÷ 200.00 = 142.28",
     "In all: 47.43 + 142.28 = 189.71",
     "The lots have to fill exactly 189.70 ft, so adjust for rounding:",
+    "  To choose, try each lot from west to east until the shares add up.",
+    "  Prorate the total paper width of the lots to its west.",
+    "  Prorate that again with its own width added, and subtract.",
+    "  If the difference is less than its own sum gave, the lot gets that.",
     "  Cobb loses a hundredth: 142.28 - 0.01 = 142.27",
+    "    The lots to the west: 50.00 × 189.70 ÷ 200.00 = 47.43",
+    "    With this lot added: 200.00 × 189.70 ÷ 200.00 = 189.70",
+    "    The difference: 189.70 - 47.43 = 142.27",
     "Birch gets 47.43 ft: 100.00 to 147.43",
     "Cobb gets 142.27 ft: 147.43 to 289.70",
   ]
