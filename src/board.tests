@@ -3,7 +3,7 @@ import ./app { App }
 import ./arrangement { Move, SaleId }
 import ./attempt { Action }
 import ./catalog { Number }
-import ./helpers { actions_from_hint, reachable, sampled_numbers }
+import ./helpers { actions_from_hint, all_numbers, reachable, sampled_numbers }
 import ./scale { Scale }
 import ./view
 
@@ -43,8 +43,8 @@ fn play_from(edit app: App, edit seen: Set<List<SaleId>>, visit: fn(App)) {
   }
 }
 
-fn screen_of(take app: App) -> Text {
-  var session = ui.Session.new((80, 24))
+fn screen_of(take app: App, size: (Int, Int) = (80, 24)) -> Text {
+  var session = ui.Session.new(size)
   session.render((edit provider) => with ui.View = edit provider { view.show(edit app) }).text()
 }
 
@@ -129,17 +129,17 @@ fn check_table_and_markers(lines: [Str], attempt: Attempt) {
   }
 }
 
-const map_columns = List.filled_by(78, column => column)
-
 fn columns_showing(row: [Char], symbol: Char) -> List<Int> {
-  map_columns.filter(column => row[column] == symbol)
+  List.filled_by(row.size, column => column).filter(column => row[column] == symbol)
 }
 
 fn columns_within(spans: [ground.Span], scale: Scale) -> List<Int> {
-  ends = spans
-    .filter(span => not span.is_empty())
-    .map(span => (scale.column(span.west), scale.column(span.east)))
-  map_columns.filter(column => ends.any(((west, east)) => west <= column < east))
+  var columns = List<Int>()
+  for span in spans.filter(span => not span.is_empty()) {
+    for column in scale.column(span.west)..scale.column(span.east) { columns.push_unique(column) }
+  }
+
+  columns.sorted()
 }
 
 fn text_of(cells: [Char]) -> Text { cells.map(cell => "{cell}").join("") }
@@ -154,13 +154,30 @@ fn check_plot(names: [Char], widths: [Char], scale: Scale, span: ground.Span, na
     == if width.size <= to - from { width } else { "" }
 }
 
-fn check_map(lines: [Str], attempt: Attempt) {
+// Reads the shading between a parcel's lines, as the player does.
+fn check_shading(row: [Char], scale: Scale, parcel: ground.Span, disputes: [ground.Span]) {
+  (west, east) = (scale.column(parcel.west), scale.column(parcel.east))
+  shaded = columns_showing(row, '▒').filter(column => west < column < east)
+  pieces = disputes.map(dispute => dispute.overlap(parcel)).filter(piece => not piece.is_empty())
+  expect shaded.is_empty() == pieces.is_empty()
+  for piece in pieces {
+    expect shaded.any(column => scale.column(piece.west) <= column <= scale.column(piece.east))
+  }
+
+  // It's on the disputed ground and right beside a line that's in dispute, and nowhere else.
+  var expected = columns_within(pieces, scale).filter(column => column != west)
+  if pieces.any(piece => piece.west == parcel.west) { expected.push_unique(west + 1) }
+  if pieces.any(piece => piece.east == parcel.east) { expected.push_unique(east - 1) }
+  expect shaded == expected.sorted()
+}
+
+fn check_map(lines: [Str], attempt: Attempt, columns: Size = 80) {
   top = lines.find_where(line => line.contains("▼")) else panic("the map has a marker")
-  rows = lines[top..top + 6].map(line => line.pad_end(80)[1..].char_list())
+  rows = lines[top..top + 6].map(line => line.pad_end(columns)[1..].char_list())
   [markers, names, widths, shading, _road, underline] = rows else panic("that's six rows")
 
   (tract, survey) = (attempt.exercise.tract, attempt.survey())
-  scale = Scale.fit(attempt.exercise, map_columns.size) else panic("the exercise fits")
+  scale = Scale.fit(attempt.exercise, columns - 2) else panic("the exercise fits")
   for marker in attempt.exercise.markers {
     expect text_of(markers[scale.column(marker.station)..]).starts_with("▼{marker.station}")
   }
@@ -174,8 +191,8 @@ fn check_map(lines: [Str], attempt: Attempt) {
   stations = parcels.map(parcel => parcel.span.west) + gaps.map(gap => gap.west) + [tract.measured]
   boundaries = stations.sorted().map(station => scale.column(station))
   for row in [names, widths, shading] { expect columns_showing(row, '│') == boundaries }
-  expect columns_showing(shading, '▒')
-    == columns_within(tract.disputes(), scale).filter(column => not boundaries.has(column))
+  for parcel in parcels { check_shading(shading, scale, parcel.span, tract.disputes()) }
+  for gap in gaps { check_shading(shading, scale, gap, []) }
 
   sale = survey.sales[attempt.arrangement.sale_of[attempt.selected]]
   own = parcels.filter(parcel => sale.lots.has(parcel.deed))
@@ -198,6 +215,28 @@ test "for every arrangement, the map, the table and the markers show what's on t
     check_table_and_markers(screen.lines(), app.attempt())
     check_map(screen.lines(), app.attempt())
   })
+}
+
+type Columns = Int where 80 <= it <= 300
+type Rows = Int where 24 <= it <= 70
+
+test "the map shows what's on the ground in larger windows too" (
+  choice: u16,
+  moves: [Move; 6],
+  columns: Columns,
+  rows: Rows,
+) {
+  set_time_limit(120s)
+  var app = App.new()
+  app.submit(all_numbers[choice % all_numbers.size])
+
+  // Nesting is what puts a line in the middle of a dispute.
+  for move in moves {
+    for action in [Action.select_next, :move(:nest), :move(move)] {
+      app.apply(action)
+      check_map(screen_of(app, (columns, rows)).lines(), app.attempt(), columns)
+    }
+  }
 }
 
 test "every practice tract is shown whole, with each hint, on the way to its solution and back" {

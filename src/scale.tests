@@ -2,7 +2,7 @@ import ./course { exercises }
 import ./helpers { all_numbers, each_of, reachable }
 import ./survey
 
-test "every parcel and gap can be seen, and a line is under a marker only if it matches" {
+test "every parcel and gap has room between its lines, and a line is under a marker only if it matches" {
   set_time_limit(120s)
   exercise = each_of(all_numbers)
   width = each(78, 131)
@@ -12,7 +12,7 @@ test "every parcel and gap can be seen, and a line is under a marker only if it 
   for arrangement in reachable(exercise.tract) {
     strip = survey.lay_out(exercise.tract, arrangement).strip
     spans = strip.parcels.map(parcel => parcel.span) + strip.gaps
-    for span in spans { expect scale.column(span.west) < scale.column(span.east) }
+    for span in spans { expect scale.column(span.west) + 1 < scale.column(span.east) }
     for marker in exercise.markers {
       looks_matched = spans.any(span => scale.column(span.west) == scale.column(marker.station))
       expect looks_matched == strip.has_boundary(marker.station)
