@@ -43,6 +43,10 @@ An exercise here is one of the course's ten, or one of the 300 practice tracts.
     up to its ground. Then the page also prints each hundredth that's added or taken off.
 22. Every hundredth that a lot gains or loses follows from sums printed on the arithmetic page.
 23. At 80 by 24, the rules page tells of rounding and of the odd hundredth without scrolling.
+24. Every piece of disputed ground that a buyer holds shows as shading in that buyer's parcel. Where a
+    parcel begins or ends in disputed ground, there's shading right beside that line, and a parcel with
+    no disputed ground has none. That holds at 80 by 24 and in larger windows.
+25. No line is lost from the map, and a line is drawn under a marker only if it matches it.
 
 ## Other rules
 - A subdivision calls for everything between its outermost lines.
@@ -65,5 +69,4 @@ An exercise here is one of the course's ten, or one of the 300 practice tracts.
   says whether the tract is short or long.
 - The prompt ignores leading zeros and a fourth digit. Its refusal takes the place of the notice until
   the next action or change of exercise.
-- The map stretches short distances so that they can be seen. A line is drawn under a marker only if
-  it matches it. Ground is shaded as disputed wherever two deeds call for it, whoever holds it.
+- The map stretches short distances so that they can be seen.

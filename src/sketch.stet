@@ -45,11 +45,7 @@ fn draw_ground(edit frame: Frame, scale: Scale, tract: Tract, strip: Strip) {
   for parcel in strip.parcels {
     style = palette.of_deed(parcel.deed)
     draw_plot(edit frame, scale, parcel.span, tract.deeds[parcel.deed].buyer, " ", style)
-    for dispute in tract.disputes() {
-      fill(edit frame, scale, dispute.overlap(parcel.span), :dispute, "▒", style)
-    }
-
-    frame.put(scale.column(parcel.span.west), Int(Row.dispute), "│", style)
+    for dispute in tract.disputes() { shade(edit frame, scale, parcel.span, dispute, style) }
   }
 
   for row in ground_rows { frame.put(frame.columns - 1, Int(row), "│", Style {}) }
@@ -66,6 +62,15 @@ fn draw_plot(edit frame: Frame, scale: Scale, span: Span, name: Str, texture: St
   label = if name.char_count() < east - west { name } else { name.first_bytes(1) }
   put_between(edit frame, west, east, :name, label, Style { ..style, bold: true })
   put_between(edit frame, west, east, :width, "{span.width()}", style)
+}
+
+// Shades a parcel's part of a dispute, between its lines. However small, that gets a column.
+fn shade(edit frame: Frame, scale: Scale, parcel: Span, dispute: Span, style: Style) {
+  piece = dispute.overlap(parcel)
+  if piece.is_empty() { return }
+
+  west = max(scale.column(piece.west), scale.column(parcel.west) + 1)
+  frame.put(west, Int(Row.dispute), "▒".repeat(max(scale.column(piece.east) - west, 1)), style)
 }
 
 fn draw_road(edit frame: Frame, tract: Tract, road: Str) {
