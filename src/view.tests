@@ -300,6 +300,21 @@ test "the prompt takes three digits, and Backspace erases one" {
   expect screen_after("t5\rt").contains("399: ___")
 }
 
+// What a terminal sends when this text is pasted.
+fn pasted(text: Str) -> Text { "\x1b[200~{text}\x1b[201~" }
+
+test "a paste's digits count at the prompt, and the rest of it doesn't" {
+  keys = "t" + pasted("Tract 247" + each("\n", "\r", "\r\n"))
+  expect screen_after(keys).contains("399: 247")
+  expect title_after(keys + "\r").starts_with("Tract 247")
+  expect title_after("t1" + pasted("q05") + "\r").starts_with("Tract 105")
+}
+
+test "a paste does nothing anywhere else" {
+  page = each("", "?", "w")
+  expect play(page + pasted("ln3q") + pasted("t2\r") + "\rl") == play(page + "\rl")
+}
+
 test "q quits from the prompt" {
   var app = App.new(), session = ui.Session.new((80, 24))
   session.send_keys("\rt1q")
