@@ -1,6 +1,6 @@
 // A Session runs the view with no terminal.
 import ./course
-import ./helpers { actions_from_hint, notation }
+import ./helpers { actions_from_hint, all_numbers, notation }
 import ./worksheet
 
 const up = "\x1b[A"
@@ -308,6 +308,30 @@ test "a paste's digits count at the prompt, and the rest of it doesn't" {
   expect screen_after(keys).contains("399: 247")
   expect title_after(keys + "\r").starts_with("Tract 247")
   expect title_after("t1" + pasted("q05") + "\r").starts_with("Tract 105")
+}
+
+test "every number opens its own puzzle, however much of it is typed or pasted" {
+  set_time_limit(120s)
+  number = all_numbers[each(0..all_numbers.size)]
+  digits = "{number}"
+  var app = App.new(), session = ui.Session.new((80, 24))
+  for typed in 0..=digits.size {
+    app.submit(if number == 1 { 2 } else { 1 })
+    session.send_keys("t" + digits[..typed] + pasted(digits[typed..]) + "\r")
+    _ = session.render((edit provider) => with ui.View = edit provider { show(edit app) })
+    expect app.current == number
+  }
+}
+
+test "any paste at the prompt does just what typing its digits would" (
+  choices: List<u8>,
+  other: Text,
+) {
+  parts = ["0", "1", "2", "7", "9", "q", "t", " ", "-", ".", "\r", "\n", "\x7f", "\x08", "é", "２"]
+  text = choices.map(choice => parts[choice % parts.size]).join("") + other.replace("\x1b", "")
+  digits = text.char_list().filter(char => char is '0'..='9').map(char => "{char}").join("")
+  (before, after) = ("t" + each("", "3"), each("", "4\r"))
+  expect play(before + pasted(text) + after) == play(before + digits + after)
 }
 
 test "a paste does nothing anywhere else" {
