@@ -47,6 +47,7 @@ An exercise here is one of the course's ten, or one of the 300 practice tracts.
     parcel begins or ends in disputed ground, there's shading right beside that line, and a parcel with
     no disputed ground has none. That holds at 80 by 24 and in larger windows.
 25. No line is lost from the map, and a line is drawn under a marker only if it matches it.
+26. A number from 1 to 10 or 100 to 399 opens its own puzzle, typed or pasted.
 
 ## Other rules
 - A subdivision calls for everything between its outermost lines.

@@ -124,16 +124,29 @@ fn prompt_page(edit app: App, digits: Str) {
   key_row([("Enter", destination), ("Backspace", "erase"), ("Esc", "cancel"), ("q", "quit")])
 
   for digit in "0123456789".chars {
-    if digits.size < max_digits and ui.is_pressed(:char(digit)) {
-      app.page = :prompt("{digits}{digit}")
-    }
+    if ui.is_pressed(:char(digit)) { app.page = :prompt(with_digits(digits, "{digit}")) }
   }
+
+  ui.on_event(event => {
+    :paste(text) = event else return false
+    app.page = :prompt(with_digits(digits, text))
+    true
+  })
 
   // Some terminals send Ctrl-H for Backspace.
   erases = ui.is_pressed(:backspace) or ui.is_pressed(:char('h'), mods: :ctrl)
   if erases and digits.size > 0 { app.page = :prompt(digits[..digits.size - 1]) }
   if ui.is_pressed(:escape) { app.page = :board }
   if ui.is_pressed(:enter) { app.submit(digits.to_int()) }
+}
+
+// Adds the digits in what was typed or pasted to the prompt's entry.
+fn with_digits(take entry: Text, input: Str) -> Text {
+  for byte in input.bytes {
+    if byte.is_digit() and entry.size < max_digits { entry.push(byte) }
+  }
+
+  entry
 }
 
 // The key that opened a page closes it too.

@@ -49,6 +49,11 @@ fn main() {
     check_was_quick("opening {number}", asked)
   }
 
+  terminal.add("t\x1b[200~Tract 247\r\x1b[201~".bytes)
+  wait_for(terminal, edit screen, "399: 247")
+  terminal.add("\r".bytes)
+  wait_for(terminal, edit screen, "Tract 247")
+
   terminal.add("q".bytes)
 
   // Read to the end, since it can't end while the terminal's buffer is full.
