@@ -277,7 +277,7 @@ test "n and p wrap around within a level, and within the course" {
 }
 
 test "any other number is refused with both ranges, and changes nothing" {
-  keys = "lt{each("0", "000", "11", "99", "400", "999")}\r"
+  keys = "lt{each("0", "000", "0000", "11", "99", "400", "0400", "999")}\r"
   screen = screen_after(keys)
   expect screen.contains("Exercises are 1 to 10, and practice tracts are 100 to 399.")
   expect screen.contains("The Short Tract") and screen.contains("Solved")
@@ -298,6 +298,12 @@ test "the prompt takes three digits, and Backspace erases one" {
     and screen_after("t1234\x7f").contains("399: 12_")
   expect title_after("t1234" + each("\x7f", "\x08") + "5\r").starts_with("Tract 125")
   expect screen_after("t5\rt").contains("399: ___")
+}
+
+test "leading zeros don't count toward the three digits" {
+  expect title_after("t" + each("0247", "2477", "0248\x7f7") + "\r").starts_with("Tract 247")
+  expect title_after("t0100\r").starts_with("Tract 100")
+  expect title_after("t0007\r").starts_with("The Chapel Lot")
 }
 
 // What a terminal sends when this text is pasted.
