@@ -316,17 +316,40 @@ test "a paste's digits count at the prompt, and the rest of it doesn't" {
   expect title_after("t1" + pasted("q05") + "\r").starts_with("Tract 105")
 }
 
-test "every number opens its own puzzle, however much of it is typed or pasted" {
+test "every number opens its own puzzle, typed or pasted, with leading zeros or without" {
   set_time_limit(120s)
   number = all_numbers[each(0..all_numbers.size)]
-  digits = "{number}"
   var app = App.new(), session = ui.Session.new((80, 24))
-  for typed in 0..=digits.size {
-    app.submit(if number == 1 { 2 } else { 1 })
-    session.send_keys("t" + digits[..typed] + pasted(digits[typed..]) + "\r")
-    _ = session.render((edit provider) => with ui.View = edit provider { show(edit app) })
-    expect app.current == number
+  for digits in ["{number}", "0{number}", "0000{number}"] {
+    for typed in 0..=digits.size {
+      app.submit(if number == 1 { 2 } else { 1 })
+      session.send_keys("t" + digits[..typed] + pasted(digits[typed..]) + "\r")
+      _ = session.render((edit provider) => with ui.View = edit provider { show(edit app) })
+      expect app.current == number
+    }
   }
+}
+
+test "the prompt shows the number that Enter then tries" (choices: List<u8>) {
+  var keys = "t", number: Int? = none
+  for choice in choices.first_items(12) {
+    digit = [0, 0, 0, 1, 2, 3, 7, 9].get(choice % 10) else {
+      keys += "\x7f"
+      number = if number is some(shown) and shown >= 10 { shown / 10 } else { none }
+      continue
+    }
+
+    keys += if choice < 128 { "{digit}" } else { pasted("{digit}") }
+    so_far = number else 0
+    if so_far < 100 { number = 10 * so_far + digit }
+  }
+
+  expect screen_after(keys)
+    .contains("399: " + (number.map(shown => "{shown}") else "").pad_end(3, '_'))
+
+  var (expected, _) = play("")
+  expected.submit(number)
+  expect play(keys + "\r").0 == expected
 }
 
 test "any paste at the prompt does just what typing its digits would" (
