@@ -47,7 +47,8 @@ An exercise here is one of the course's ten, or one of the 300 practice tracts.
     parcel begins or ends in disputed ground, there's shading right beside that line, and a parcel with
     no disputed ground has none. That holds at 80 by 24 and in larger windows.
 25. No line is lost from the map, and a line is drawn under a marker only if it matches it.
-26. A number from 1 to 10 or 100 to 399 opens its own puzzle, typed or pasted.
+26. A number from 1 to 10 or 100 to 399 opens its own puzzle, typed or pasted, with leading zeros or
+    without. The prompt shows the number that Enter will try.
 
 ## Other rules
 - A subdivision calls for everything between its outermost lines.
@@ -68,6 +69,7 @@ An exercise here is one of the course's ten, or one of the 300 practice tracts.
   has its check mark, however it's arranged now.
 - A practice tract's deeds leave no gap on paper, and its story also gives the number of buyers and
   says whether the tract is short or long.
-- The prompt ignores leading zeros and a fourth digit. Its refusal takes the place of the notice until
-  the next action or change of exercise.
+- The prompt's refusal takes the place of the notice until the next action or change of exercise.
+- Backspace erases the last digit that the prompt shows, so one press empties an entry of 07 or 000.
+- Only 0 to 9 are digits in a paste, and not those of other scripts.
 - The map stretches short distances so that they can be seen.

@@ -140,10 +140,13 @@ fn prompt_page(edit app: App, digits: Str) {
   if ui.is_pressed(:enter) { app.submit(digits.to_int()) }
 }
 
-// Adds the digits in what was typed or pasted to the prompt's entry.
+// Adds the digits in what was typed or pasted to the prompt's entry. A leading zero stays only
+// until the next digit, so zeros alone are 0 and not an empty entry.
 fn with_digits(take entry: Text, input: Str) -> Text {
   for byte in input.bytes {
-    if byte.is_digit() and entry.size < max_digits { entry.push(byte) }
+    if not byte.is_digit() { continue }
+    if entry == "0" { entry.clear() }
+    if entry.size < max_digits { entry.push(byte) }
   }
 
   entry
