@@ -31,6 +31,7 @@ pub fn prorate(available: Feet, widths: [Feet]) -> List<Feet> {
   claim every share in result { share >= 0 }
   claim every lot, share in result { is_fair(share, available, widths[lot], widths.sum()) }
   claim keeps_own_shares(result, available, widths)
+  claim adjusts_from_the_west(result, available, widths)
 
   var shares = own_shares(available, widths)
   var left_over = available - shares.sum()
@@ -42,9 +43,18 @@ pub fn prorate(available: Feet, widths: [Feet]) -> List<Feet> {
   spec own = shares
   spec odd = left_over
   prove every lot, width in between_lines { -1 <= width.units - own[lot].units <= 1 }
+  prove every lot, width in between_lines { width.units == difference_for(lot, available, widths) }
   for lot, width in between_lines {
     invariant shares.sum() + left_over == available
     invariant every at in lot..shares.size { shares[at] == own[at] }
+
+    // No lot is passed over while there's a hundredth that it could take up.
+    invariant every at in 0..lot { shares[at] == own[at] or shares[at] == between_lines[at] }
+    invariant every at in 0..lot {
+      if between_lines[at].units - own[at].units == odd.units.sign() and shares[at] == own[at] {
+        left_over == 0 and every east in at..lot { shares[east] == own[east] }
+      }
+    }
 
     // The lots still to come can always take up what's left over.
     invariant left_over == 0
@@ -71,6 +81,7 @@ fn widths_between_rounded_lines(available: Feet, widths: [Feet]) -> List<Feet> {
   claim every share in result { share >= 0 }
   claim every lot, share in result { is_fair(share, available, widths[lot], widths.sum()) }
   claim has_rounded_lines(result, available, widths)
+  claim every lot, share in result { share.units == difference_for(lot, available, widths) }
 
   whole = widths.sum()
   var shares = List<Feet>(), paper_line: Feet = 0, ground_line: Feet = 0
@@ -78,12 +89,17 @@ fn widths_between_rounded_lines(available: Feet, widths: [Feet]) -> List<Feet> {
     invariant paper_line == widths[..lot].sum() and ground_line == shares.sum()
     invariant is_rounded(ground_line, available, paper_line, whole)
     invariant shares.size == lot
+    invariant ground_line.units == nearest_hundredths(available, paper_line, whole)
+    invariant every at, share in shares { share.units == difference_for(at, available, widths) }
     invariant every count in 1..=lot {
       is_rounded(shares[..count].sum(), available, widths[..count].sum(), whole)
     }
 
     paper_line += width
     next_line = proportion(available, paper_line, whole)
+    prove paper_line == widths[..lot + 1].sum()
+    prove next_line.units == nearest_hundredths(available, paper_line, whole)
+    prove next_line.units - ground_line.units == difference_for(lot, available, widths)
     shares.push(next_line - ground_line)
     ground_line = next_line
   }
@@ -104,6 +120,26 @@ pub spec fn keeps_own_shares(shares: [Feet], available: Feet, widths: [Feet]) ->
   shares.size == widths.size and every lot, share in shares {
     share.units == own[lot] or share.units == own[lot] + left_over.sign()
   }
+}
+
+// An adjusted lot has the difference that the worksheet teaches. So has every lot to its west whose
+// difference departs from its own share the same way.
+pub spec fn adjusts_from_the_west(shares: [Feet], available: Feet, widths: [Feet]) -> Bool {
+  own = widths.map(width => nearest_hundredths(available, width, widths.sum()))
+  shares.size == widths.size and every lot, share in shares, west in 0..=lot {
+    change = difference_for(west, available, widths) - own[west]
+    if share.units != own[lot] and (west == lot or change == share.units - own[lot]) {
+      shares[west].units == own[west] + change
+    }
+  }
+}
+
+// Prorates the lots to the west of this one, with it and without it, and subtracts.
+spec fn difference_for(lot: Int, available: Feet, widths: [Feet]) -> Int {
+  require 0 <= lot < widths.size
+
+  nearest_hundredths(available, widths[..lot + 1].sum(), widths.sum())
+    - nearest_hundredths(available, widths[..lot].sum(), widths.sum())
 }
 
 spec fn nearest_hundredths(available: Feet, width: Feet, whole: Feet) -> Int {

@@ -38,6 +38,7 @@ spec fn is_shared_fairly(strip: Strip, sale: Sale) -> Bool {
     and sale.paper_widths.size == sale.lots.size
     and sale.shares.sum() == sale.available
     and proration.keeps_own_shares(sale.shares, sale.available, sale.paper_widths)
+    and proration.adjusts_from_the_west(sale.shares, sale.available, sale.paper_widths)
     and every index, lot in sale.lots {
       strip.hundredths_held(lot) == sale.shares[index].units
         and proration.is_fair(
