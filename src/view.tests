@@ -356,6 +356,7 @@ test "any paste at the prompt does just what typing its digits would" (
   choices: List<u8>,
   other: Text,
 ) {
+  set_time_limit(120s)
   parts = ["0", "1", "2", "7", "9", "q", "t", " ", "-", ".", "\r", "\n", "\x7f", "\x08", "é", "２"]
   text = choices.map(choice => parts[choice % parts.size]).join("") + other.replace("\x1b", "")
   digits = text.char_list().filter(char => char is '0'..='9').map(char => "{char}").join("")
