@@ -4,8 +4,8 @@ import ./arrangement { Move, SaleId }
 import ./attempt { Action }
 import ./catalog { Number }
 import ./helpers { actions_from_hint, all_numbers, reachable, sampled_numbers }
+import ./player { render, single_spaced }
 import ./scale { Scale }
-import ./view
 
 // Calls `visit` after each action that's open to the player in this exercise, and after undoing it.
 fn play_everything(number: Number, visit: fn(App)) {
@@ -45,10 +45,8 @@ fn play_from(edit app: App, edit seen: Set<List<SaleId>>, visit: fn(App)) {
 
 fn screen_of(take app: App, size: (Int, Int) = (80, 24)) -> Text {
   var session = ui.Session.new(size)
-  session.render((edit provider) => with ui.View = edit provider { view.show(edit app) }).text()
+  render(edit session, edit app)
 }
-
-fn single_spaced(text: Str) -> Text { text.words().list().join(" ") }
 
 const congratulation = "Solved! Every marker is matched. Press w for the worked arithmetic."
 

@@ -1,22 +1,10 @@
-// A Session runs the view with no terminal.
 import ./course
 import ./helpers { actions_from_hint, all_numbers, notation }
-import ./worksheet
-
-const up = "\x1b[A"
-const down = "\x1b[B"
-const right = "\x1b[C"
-const left = "\x1b[D"
-
-// Dismisses the rules, types these keys, and returns the state and the text on the screen.
-fn play(keys: Str, size: (Int, Int) = (80, 24)) -> (App, Text) {
-  var app = App.new(), session = ui.Session.new(size)
-  session.send_keys("\r" + keys)
-  frame = session.render((edit provider) => with ui.View = edit provider { show(edit app) })
-  (app, frame.text())
+import ./player {
+  down, go_to, left, nest_next, play, render, right, screen_after, single_spaced, table_rows,
+  title_after, up,
 }
-
-fn screen_after(keys: Str, size: (Int, Int) = (80, 24)) -> Text { play(keys, size).1 }
+import ./worksheet
 
 test "reordering the sales moves the shortage and matches the marker" {
   before = screen_after("")
@@ -29,7 +17,7 @@ test "reordering the sales moves the shortage and matches the marker" {
 }
 
 test "the arrows nest deeds into a subdivision and split it again" {
-  keys = "nnn" + down + right + down + right
+  keys = go_to(4) + down + right + down + right
   nested = screen_after(keys)
   expect ["1 ┬─ Avery", "├─ Birch", "▶   └─ Cobb", "Solved"].all(text => nested.contains(text))
 
@@ -39,17 +27,8 @@ test "the arrows nest deeds into a subdivision and split it again" {
 }
 
 // These keys open exercise 7, which lists Agnew, Baird, Chapel, Dove and Ellis, and select a deed.
-const to_chapel = "nnnnnn" + down + down
+const to_chapel = go_to(7) + down + down
 const to_dove = to_chapel + down
-
-// Returns each row of the sales table as its bracket, its buyer and the ground that's held.
-fn table_rows(screen: Str) -> List<Text> {
-  screen.replace("▶", "").lines().filter(line => line.contains("─ ")).map(line => {
-    words = line.words().list()
-    buyer = (words.find_where(word => word.ends_with("─")) else panic("it has a bracket")) + 1
-    "{words[..buyer + 1].join(" ")} {words[words.size - 2]}"
-  })
-}
 
 test "Baird and Dove share a line, so they nest" {
   expect table_rows(screen_after(to_dove + "e" + right)) == [
@@ -99,17 +78,14 @@ test "the chapel lies inside Baird's deed, so it doesn't nest from above or belo
 }
 
 test "the earliest sale points to the one below only if that can be nested" {
-  expect screen_after("nnn" + right).contains("Select the one below, and nest that.")
+  expect screen_after(go_to(4) + right).contains("Select the one below, and nest that.")
 
   // There's no sale below, or it isn't a neighbor, or it's the chapel's.
   screen =
-    screen_after(each(down + right, "nnn" + down + "l" + up + up, to_chapel + "e" + up) + right)
+    screen_after(each(down + right, go_to(4) + down + "l" + up + up, to_chapel + "e" + up) + right)
   expect screen.contains("There's no sale above to nest with.")
   expect not screen.contains("Select the one below")
 }
-
-// Selects the next deed, and nests it with the sale above.
-const nest_next = down + right
 
 const solving_keys: List<Text> = [
   "l",
@@ -169,10 +145,10 @@ fn is_shaded_on_both_sides(west: Str, east: Str) -> Bool {
 }
 
 test "Cole's parcel is shaded once he holds some of the disputed ground" {
-  [_, bell, cole] = shading_after("t2\r") else panic("there are three parcels")
+  [_, bell, cole] = shading_after(go_to(2)) else panic("there are three parcels")
   expect bell.ends_with("▒") and cole.is_blank()
 
-  keys = "t2\r" + nest_next.repeat(2)
+  keys = go_to(2) + nest_next.repeat(2)
   nested = shading_after(keys)
   expect is_shaded_on_both_sides(nested[1], nested[2])
 
@@ -183,21 +159,22 @@ test "Cole's parcel is shaded once he holds some of the disputed ground" {
 
 test "a line through disputed ground has shading on both sides" {
   [abel, _, coffin, darby, estes, fenn] =
-    shading_after("t338\r" + nest_next.repeat(5)) else panic("there are six parcels")
+    shading_after(go_to(338) + nest_next.repeat(5)) else panic("there are six parcels")
   expect is_shaded_on_both_sides(coffin, darby) and is_shaded_on_both_sides(darby, estes)
   expect abel.is_blank() and fenn.is_blank()
 }
 
 test "a few feet of disputed ground are shaded in a solution" {
-  keys = "t264\r" + down + nest_next.repeat(3) + "e"
+  keys = go_to(264) + down + nest_next.repeat(3) + "e"
   expect screen_after(keys).contains("Solved")
   [akers, _, _, _, egan] = shading_after(keys) else panic("there are five parcels")
   expect akers.is_blank() and egan.trim_end() == "▒"
 }
 
 test "the road's caption gives a surplus, or says that there's no error" {
-  expect screen_after("n").contains("Orchard Lane: 300.00 ft on paper, 309.60 measured, 9.60 over")
-  expect screen_after("nn").contains("330.00 ft on paper, 330.00 measured, no error")
+  expect screen_after(go_to(2))
+    .contains("Orchard Lane: 300.00 ft on paper, 309.60 measured, 9.60 over")
+  expect screen_after(go_to(3)).contains("330.00 ft on paper, 330.00 measured, no error")
 }
 
 test "a window that's too small says so" {
@@ -207,7 +184,7 @@ test "a window that's too small says so" {
 }
 
 test "every exercise and hint fits in 80 by 24" {
-  screen = screen_after("n".repeat(each(0..10)) + "h".repeat(each(1..=3)))
+  screen = screen_after(go_to(each(1..=10)) + "h".repeat(each(1..=3)))
   expect screen.contains("Hint") and screen.contains("q quit") and not screen.contains("…")
 }
 
@@ -221,12 +198,12 @@ test "the arithmetic is for the player's own arrangement, and scrolls to its end
 
 // Returns the words inside the page's panel, without its border or its scroll bar.
 fn panel_words(screen: Str) -> Text {
-  screen.lines()[2..22].join(" ").replace("│", " ").replace("┃", " ").words().list().join(" ")
+  single_spaced(screen.lines()[2..22].join(" ").replace("│", " ").replace("┃", " "))
 }
 
 test "every line of each solution's arithmetic can be scrolled into view" {
-  index = each(0..solving_keys.size)
-  keys = "n".repeat(index) + solving_keys[index] + "w"
+  number = each(1..=solving_keys.size)
+  keys = go_to(number) + solving_keys[number - 1] + "w"
   views = List.filled_by(80, rows => panel_words(screen_after(keys + down.repeat(rows))))
 
   (app, _) = play(keys)
@@ -256,23 +233,19 @@ test "the board's keys do nothing behind another page" {
   expect screen_after(each("wlnw", "?ln?", "wln\r", "?ln\x1b")) == screen_after("")
 }
 
-fn title_after(keys: Str) -> Text {
-  screen_after(keys).lines()[0].words().list().join(" ").trim_prefix("Which Deed Came First: ")
-}
-
 test "a number gives the same tract, unsolved, however it's reached" {
-  (app, screen) = play("t247\r")
-  expect title_after("t247\r") == "Tract 247 0 of 100 solved in this level"
+  (app, screen) = play(go_to(247))
+  expect title_after(go_to(247)) == "Tract 247 0 of 100 solved in this level"
   expect not screen.contains("Solved")
   expect ["A B C D", "A B C D E"].has(notation(app.attempt().arrangement))
-  expect play("t399\rt246\rn").0.attempt() == app.attempt()
+  expect play(go_to(399) + go_to(246) + "n").0.attempt() == app.attempt()
 }
 
 test "n and p wrap around within a level, and within the course" {
-  expect title_after("t199\rn").starts_with("Tract 100")
-  expect title_after("t199\rnp").starts_with("Tract 199")
-  expect title_after("t300\rp").starts_with("Tract 399")
-  expect title_after("t10\rn").starts_with("The Short Tract")
+  expect title_after(go_to(199) + "n").starts_with("Tract 100")
+  expect title_after(go_to(199) + "np").starts_with("Tract 199")
+  expect title_after(go_to(300) + "p").starts_with("Tract 399")
+  expect title_after(go_to(10) + "n").starts_with("The Short Tract")
   expect title_after("t007\r").starts_with("The Chapel Lot")
 }
 
@@ -284,7 +257,7 @@ test "any other number is refused with both ranges, and changes nothing" {
   expect table_rows(screen) == ["1 ── Bell 80.00", "2 ── Ames 108.40"]
   expect table_rows(screen_after(keys + "u"))[0] == "1 ── Ames 120.00"
 
-  next = each("u", "n", "t1\r")
+  next = each("u", "n", go_to(1))
   expect screen_after(keys + next) == screen_after("l" + next)
 }
 
@@ -324,7 +297,7 @@ test "every number opens its own puzzle, typed or pasted, with leading zeros or 
     for typed in 0..=digits.size {
       app.submit(if number == 1 { 2 } else { 1 })
       session.send_keys("t" + digits[..typed] + pasted(digits[typed..]) + "\r")
-      _ = session.render((edit provider) => with ui.View = edit provider { show(edit app) })
+      _ = render(edit session, edit app)
       expect app.current == number
     }
   }
@@ -366,13 +339,13 @@ test "any paste at the prompt does just what typing its digits would" (
 
 test "a paste does nothing anywhere else" {
   page = each("", "?", "w")
-  expect play(page + pasted("ln3q") + pasted("t2\r") + "\rl") == play(page + "\rl")
+  expect play(page + pasted("ln3q") + pasted(go_to(2)) + "\rl") == play(page + "\rl")
 }
 
 test "q quits from the prompt" {
   var app = App.new(), session = ui.Session.new((80, 24))
   session.send_keys("\rt1q")
-  _ = session.render((edit provider) => with ui.View = edit provider { show(edit app) })
+  _ = render(edit session, edit app)
   expect session.has_quit()
 }
 
@@ -401,16 +374,16 @@ test "a solved tract counts once, in its own level, and an empty entry passes ov
   again = restarted + keys_from_hint(100)
   expect screen_after(again).contains("Solved") and title_after(again) == title_after(solved)
   expect title_after(each(again, restarted) + "t\r") == "Tract 101 1 of 100 solved in this level"
-  expect title_after(again + "t200\r") == "Tract 200 0 of 100 solved in this level"
-  expect title_after("t101\r" + keys_from_hint(101) + "t\r").starts_with("Tract 100")
+  expect title_after(again + go_to(200)) == "Tract 200 0 of 100 solved in this level"
+  expect title_after(go_to(101) + keys_from_hint(101) + "t\r").starts_with("Tract 100")
 }
 
 test "a tract and an exercise each keep their own arrangement, history and check mark" {
-  keys = "t300\rlt1\rlt300\r"
+  keys = go_to(300) + "l" + go_to(1) + "l" + go_to(300)
   expect notation(play(keys).0.attempt().arrangement).starts_with("B A C D E")
   expect notation(play(keys + "u").0.attempt().arrangement).starts_with("A B C D E")
-  expect screen_after(keys + "ut1\r").contains("Solved")
-  expect title_after(keys + "ut1\r") == "The Short Tract ✓ 2 3 4 5 6 7 8 9 10"
+  expect screen_after(keys + "u" + go_to(1)).contains("Solved")
+  expect title_after(keys + "u" + go_to(1)) == "The Short Tract ✓ 2 3 4 5 6 7 8 9 10"
 }
 
 test "the third hints solve all 300 tracts in one sitting, and then an empty entry means 100" {
@@ -419,8 +392,7 @@ test "the third hints solve all 300 tracts in one sitting, and then an empty ent
   session.send_keys("\r")
   for number in 100..400 {
     session.send_keys("t\r" + keys_from_hint(number))
-    screen =
-      session.render((edit provider) => with ui.View = edit provider { show(edit app) }).text()
+    screen = render(edit session, edit app)
     expect screen.contains("Tract {number}") and screen.contains("Solved")
     expect screen.contains("✓   {number % 100 + 1} of 100")
   }
@@ -438,7 +410,7 @@ fn arithmetic_lines(keys: Str) -> List<Text> {
 fn sums_after(keys: Str) -> List<Text> { arithmetic_lines(keys).filter(line => line.contains("×")) }
 
 test "each lot's sum uses its own width, and there's no running total" {
-  keys = "t4\r" + nest_next.repeat(2)
+  keys = go_to(4) + nest_next.repeat(2)
   expect screen_after(keys).contains("Solved")
   expect sums_after(keys) == [
     "Avery: 100.00 × 289.70 ÷ 300.00 = 96.57",
@@ -452,7 +424,7 @@ test "each lot's sum uses its own width, and there's no running total" {
 }
 
 test "a share that ends in half a hundredth goes up" {
-  keys = "t8\r" + nest_next.repeat(4)
+  keys = go_to(8) + nest_next.repeat(4)
   expect sums_after(keys)[0] == "Allen: 70.00 × 402.75 ÷ 420.00 = 67.13"
   expect arithmetic_lines(keys).has("Burke gets 91.10 ft: 67.13 to 158.23")
   expect table_rows(screen_after(keys)) == [
@@ -465,11 +437,13 @@ test "a share that ends in half a hundredth goes up" {
 }
 
 test "the map, the table and the findings follow each lot's own sum" {
-  keys = "t100\r" + nest_next.repeat(3)
+  keys = go_to(100) + nest_next.repeat(3)
   expect sums_after(keys)[1] == "Bailey: 90.00 × 404.69 ÷ 430.00 = 84.70"
 
   screen = screen_after(keys)
-  expect panel_words(screen).contains("Abel Bailey Curtis Drew 94.11 84.70 103.53 122.35")
+  map_words =
+    single_spaced(screen.lines().filter(line => line.contains("│")).join("").replace("│", " "))
+  expect map_words.starts_with("Abel Bailey Curtis Drew 94.11 84.70 103.53 122.35")
   expect table_rows(screen)
     == ["1 ┬─ Abel 94.11", "├─ Bailey 84.70", "├─ Curtis 103.53", "└─ Drew 122.35"]
   expect screen.lines().any(line => {
@@ -491,7 +465,7 @@ test "a lot in two pieces has one sum" {
 }
 
 test "deeds that were sold alone have no such sum" {
-  keys = "t247\r" + keys_from_hint(247)
+  keys = go_to(247) + keys_from_hint(247)
   expect screen_after(keys).contains("Solved")
   expect sums_after(keys)
     == ["Bowen: 70.00 × 126.31 ÷ 190.00 = 46.54", "Conway: 120.00 × 126.31 ÷ 190.00 = 79.77"]
@@ -505,7 +479,7 @@ test "without scrolling, the rules tell of rounding and of the odd hundredth" {
 }
 
 test "the arithmetic says why it's Blake who gains a hundredth" {
-  keys = "t6\r" + nest_next.repeat(2) + "l"
+  keys = go_to(6) + nest_next.repeat(2) + "l"
   expect screen_after(keys).contains("Solved")
   expect table_rows(screen_after(keys))[2] == "├─ Blake 66.61"
   expect arithmetic_lines(keys).join("\n").contains("""
@@ -525,7 +499,7 @@ test "the arithmetic says why it's Blake who gains a hundredth" {
 }
 
 test "two lots that each lose a hundredth have three sums each" {
-  keys = "t265\r" + nest_next.repeat(3)
+  keys = go_to(265) + nest_next.repeat(3)
   expect arithmetic_lines(keys).join("\n").contains("""
     If the difference is less than its own sum gave, the lot gets that.
     Bishop loses a hundredth: 100.63 - 0.01 = 100.62
@@ -541,7 +515,7 @@ test "two lots that each lose a hundredth have three sums each" {
 }
 
 test "shares that add up need no word about adjusting" {
-  expect arithmetic_lines("t4\r" + nest_next.repeat(2)).join("\n").contains("""
+  expect arithmetic_lines(go_to(4) + nest_next.repeat(2)).join("\n").contains("""
     Width called for: 289.70 - 0.00 = 289.70
     The lots' widths on paper: 100.00 + 50.00 + 150.00 = 300.00
     Prorate each lot, to the nearest hundredth:
