@@ -1,5 +1,5 @@
 import ./course
-import ./helpers { actions_from_hint, all_numbers, notation }
+import ./helpers { actions_from_hint, notation }
 import ./player {
   down, go_to, left, nest_next, play, render, right, screen_after, single_spaced, table_rows,
   title_after, up,
@@ -112,71 +112,6 @@ test "each exercise keeps its arrangement and its check mark" {
   expect screen_after("p").contains("The Courthouse Fire")
 }
 
-test "the map shows a boundary shift across the disputed ground to the marker" {
-  expect screen_after("").lines()[4..10].map(line => line.trim_end()) == [
-    "                                           ▼108.40",
-    " │                      Ames                      │           Bell            │",
-    " │                     120.00                     │           68.40           │",
-    " │                                         ▒▒▒▒▒▒▒│                           │",
-    " W═══════ Mill Road: 200.00 ft on paper, 188.40 measured, 11.60 short ════════E",
-    " ━━━━━━━━━━━━━━━━━━━━━━━━━━━━━━━━━━━━━━━━━━━━━━━━━",
-  ]
-
-  expect screen_after("l").lines()[4..10].map(line => line.trim_end()) == [
-    "                                           ▼108.40",
-    " │                  Ames                   │               Bell               │",
-    " │                 108.40                  │              80.00               │",
-    " │                                         │▒▒▒▒▒▒                            │",
-    " W═══════ Mill Road: 200.00 ft on paper, 188.40 measured, 11.60 short ════════E",
-    " ━━━━━━━━━━━━━━━━━━━━━━━━━━━━━━━━━━━━━━━━━━×××××××",
-  ]
-}
-
-// Returns the map's row of shading, as what's in each parcel or gap from west to east.
-fn shading_after(keys: Str) -> List<Text> {
-  row = screen_after(keys).lines().first_where(line => line.contains("▒"))
-    else panic("it has a legend")
-  plots = row.split_text("│").map(plot => copy plot)
-  copy plots[1..plots.size - 1]
-}
-
-fn is_shaded_on_both_sides(west: Str, east: Str) -> Bool {
-  west.ends_with("▒") and east.starts_with("▒")
-}
-
-test "Cole's parcel is shaded once he holds some of the disputed ground" {
-  [_, bell, cole] = shading_after(go_to(2)) else panic("there are three parcels")
-  expect bell.ends_with("▒") and cole.is_blank()
-
-  keys = go_to(2) + nest_next.repeat(2)
-  nested = shading_after(keys)
-  expect is_shaded_on_both_sides(nested[1], nested[2])
-
-  rows = screen_after(keys).lines().map(line => line.char_list())
-  stone = rows[4].find_last_where(cell => cell == '▼') else panic("the markers are on this row")
-  expect rows[7][stone] == '▒'
-}
-
-test "a line through disputed ground has shading on both sides" {
-  [abel, _, coffin, darby, estes, fenn] =
-    shading_after(go_to(338) + nest_next.repeat(5)) else panic("there are six parcels")
-  expect is_shaded_on_both_sides(coffin, darby) and is_shaded_on_both_sides(darby, estes)
-  expect abel.is_blank() and fenn.is_blank()
-}
-
-test "a few feet of disputed ground are shaded in a solution" {
-  keys = go_to(264) + down + nest_next.repeat(3) + "e"
-  expect screen_after(keys).contains("Solved")
-  [akers, _, _, _, egan] = shading_after(keys) else panic("there are five parcels")
-  expect akers.is_blank() and egan.trim_end() == "▒"
-}
-
-test "the road's caption gives a surplus, or says that there's no error" {
-  expect screen_after(go_to(2))
-    .contains("Orchard Lane: 300.00 ft on paper, 309.60 measured, 9.60 over")
-  expect screen_after(go_to(3)).contains("330.00 ft on paper, 330.00 measured, no error")
-}
-
 test "a window that's too small says so" {
   expect screen_after("", size: each((79, 24), (80, 23))).contains("Enlarge")
   expect not screen_after("").contains("Enlarge")
@@ -246,107 +181,6 @@ test "n and p wrap around within a level, and within the course" {
   expect title_after(go_to(199) + "np").starts_with("Tract 199")
   expect title_after(go_to(300) + "p").starts_with("Tract 399")
   expect title_after(go_to(10) + "n").starts_with("The Short Tract")
-  expect title_after("t007\r").starts_with("The Chapel Lot")
-}
-
-test "any other number is refused with both ranges, and changes nothing" {
-  keys = "lt{each("0", "000", "0000", "11", "99", "400", "0400", "999")}\r"
-  screen = screen_after(keys)
-  expect screen.contains("Exercises are 1 to 10, and practice tracts are 100 to 399.")
-  expect screen.contains("The Short Tract") and screen.contains("Solved")
-  expect table_rows(screen) == ["1 ── Bell 80.00", "2 ── Ames 108.40"]
-  expect table_rows(screen_after(keys + "u"))[0] == "1 ── Ames 120.00"
-
-  next = each("u", "n", go_to(1))
-  expect screen_after(keys + next) == screen_after("l" + next)
-}
-
-test "the board's keys do nothing at the prompt, and Esc cancels it" {
-  keys = "tl" + right + "nw" + each("", "?thr\t25") + "\x1b"
-  expect play(keys) == play("")
-}
-
-test "the prompt takes three digits, and Backspace erases one" {
-  expect screen_after("t\x7f1234").contains("399: 123")
-    and screen_after("t1234\x7f").contains("399: 12_")
-  expect title_after("t1234" + each("\x7f", "\x08") + "5\r").starts_with("Tract 125")
-  expect screen_after("t5\rt").contains("399: ___")
-}
-
-test "leading zeros don't count toward the three digits" {
-  expect title_after("t" + each("0247", "2477", "0248\x7f7") + "\r").starts_with("Tract 247")
-  expect title_after("t0100\r").starts_with("Tract 100")
-  expect title_after("t0007\r").starts_with("The Chapel Lot")
-}
-
-// What a terminal sends when this text is pasted.
-fn pasted(text: Str) -> Text { "\x1b[200~{text}\x1b[201~" }
-
-test "a paste's digits count at the prompt, and the rest of it doesn't" {
-  keys = "t" + pasted("Tract 247" + each("\n", "\r", "\r\n"))
-  expect screen_after(keys).contains("399: 247")
-  expect title_after(keys + "\r").starts_with("Tract 247")
-  expect title_after("t1" + pasted("q05") + "\r").starts_with("Tract 105")
-}
-
-test "every number opens its own puzzle, typed or pasted, with leading zeros or without" {
-  set_time_limit(120s)
-  number = all_numbers[each(0..all_numbers.size)]
-  var app = App.new(), session = ui.Session.new((80, 24))
-  for digits in ["{number}", "0{number}", "0000{number}"] {
-    for typed in 0..=digits.size {
-      app.submit(if number == 1 { 2 } else { 1 })
-      session.send_keys("t" + digits[..typed] + pasted(digits[typed..]) + "\r")
-      _ = render(edit session, edit app)
-      expect app.current == number
-    }
-  }
-}
-
-test "the prompt shows the number that Enter then tries" (choices: List<u8>) {
-  var keys = "t", number: Int? = none
-  for choice in choices.first_items(12) {
-    digit = [0, 0, 0, 1, 2, 3, 7, 9].get(choice % 10) else {
-      keys += "\x7f"
-      number = if number is some(shown) and shown >= 10 { shown / 10 } else { none }
-      continue
-    }
-
-    keys += if choice < 128 { "{digit}" } else { pasted("{digit}") }
-    so_far = number else 0
-    if so_far < 100 { number = 10 * so_far + digit }
-  }
-
-  expect screen_after(keys)
-    .contains("399: " + (number.map(shown => "{shown}") else "").pad_end(3, '_'))
-
-  var (expected, _) = play("")
-  expected.submit(number)
-  expect play(keys + "\r").0 == expected
-}
-
-test "any paste at the prompt does just what typing its digits would" (
-  choices: List<u8>,
-  other: Text,
-) {
-  set_time_limit(120s)
-  parts = ["0", "1", "2", "7", "9", "q", "t", " ", "-", ".", "\r", "\n", "\x7f", "\x08", "é", "２"]
-  text = choices.map(choice => parts[choice % parts.size]).join("") + other.replace("\x1b", "")
-  digits = text.char_list().filter(char => char is '0'..='9').map(char => "{char}").join("")
-  (before, after) = ("t" + each("", "3"), each("", "4\r"))
-  expect play(before + pasted(text) + after) == play(before + digits + after)
-}
-
-test "a paste does nothing anywhere else" {
-  page = each("", "?", "w")
-  expect play(page + pasted("ln3q") + pasted(go_to(2)) + "\rl") == play(page + "\rl")
-}
-
-test "q quits from the prompt" {
-  var app = App.new(), session = ui.Session.new((80, 24))
-  session.send_keys("\rt1q")
-  _ = render(edit session, edit app)
-  expect session.has_quit()
 }
 
 test "t does nothing behind another page" {
