@@ -8,7 +8,9 @@ import ./tract { Deed, Description, Tract }
 
 pub const all_numbers: List<Number> = [1, 100, 200, 300].flat_map(first => catalog.series_of(first))
 
-// For the tests that take too long on all of them. slow/all-tracts.sh runs those on the rest.
+// For the tests that take too long on all of them. slow/all-tracts.sh runs those on the rest, by
+// rewriting this definition in a copy of the project. So keep it on one line, and change the script
+// if you rename or move this or `all_numbers`.
 pub const sampled_numbers: List<Number> = all_numbers[..10] + [100, 199, 200, 299, 300, 399]
 
 // Runs the calling test once for each of these exercises and practice tracts.
