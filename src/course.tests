@@ -1,5 +1,6 @@
 import ./arrangement { Arrangement }
-import ./helpers { all_numbers, arranged, each_of, notation, reachable }
+import ./catalog { Number, exercise_for }
+import ./helpers { all_numbers, arranged, each_of, notation, parcels_of, reachable, solutions_of }
 import ./survey
 
 // For each exercise, the answer that its hints lead to, and how many arrangements match its
@@ -17,22 +18,18 @@ const answers: List<(Text, Int)> = [
   ("A EF BCD", 2),
 ]
 
-fn solutions(exercise: Exercise) -> List<Arrangement> {
-  reachable(exercise.tract).filter(arrangement => exercise.is_solved_by(arrangement))
-}
-
 test "every exercise can be solved, and none starts out solved" {
   index = each(0..exercises.size)
   exercise = exercises[index]
   (answer, count) = answers[index]
   expect not exercise.is_solved_by(Arrangement.new(exercise.tract))
   expect exercise.is_solved_by(arranged(exercise.tract, answer))
-  expect solutions(exercise).size == count
+  expect solutions_of(exercise).size == count
 }
 
 test "all of an exercise's solutions give everyone some ground, and the same ground" {
   exercise = exercises[each(0..exercises.size)]
-  strips = solutions(exercise).map(solution => survey.lay_out(exercise.tract, solution).strip)
+  strips = solutions_of(exercise).map(solution => survey.lay_out(exercise.tract, solution).strip)
   layouts = strips.map(strip => strip.parcels.sorted_by(parcel => parcel.span.west))
   expect layouts.all(layout => layout == layouts[0])
   for deed in 0..exercise.tract.deeds.size { expect strips[0].width_held(deed) > 0 }
@@ -60,16 +57,14 @@ test "the moves reach every order of every way to group neighbors" {
     == [3, 11, 49, 11, 49, 49, 212, 261, 261, 1631]
 }
 
-// Returns the parcels from west to east.
-fn parcels_of(tract: Tract, sales: Str) -> List<Text> {
-  parcels = survey.lay_out(tract, arranged(tract, sales)).strip.parcels
-  parcels
-    .sorted_by(parcel => parcel.span.west)
-    .map(parcel => "{tract.deeds[parcel.deed].buyer} {parcel.span}")
+fn parcels_in_words(number: Number, sales: Str) -> List<Text> {
+  tract = exercise_for(number).tract
+  parcels = parcels_of(tract, arranged(tract, sales))
+  parcels.map(parcel => "{tract.deeds[parcel.deed].buyer} {parcel.span}")
 }
 
 test "a subdivision around the chapel shares the ground that's left" {
-  expect parcels_of(exercises[6].tract, "A C BD E") == [
+  expect parcels_in_words(7, "A C BD E") == [
     "Agnew 0.00 to 80.00",
     "Baird 80.00 to 140.00",
     "Chapel 140.00 to 190.00",
@@ -78,7 +73,7 @@ test "a subdivision around the chapel shares the ground that's left" {
     "Ellis 331.30 to 391.30",
   ]
 
-  expect parcels_of(exercises[6].tract, "C ABDE") == [
+  expect parcels_in_words(7, "C ABDE") == [
     "Agnew 0.00 to 71.85",
     "Baird 71.85 to 140.00",
     "Chapel 140.00 to 190.00",
@@ -89,12 +84,12 @@ test "a subdivision around the chapel shares the ground that's left" {
 }
 
 test "every order that matches the markers is accepted" {
-  expect solutions(exercises[4]).map(notation).sorted() == ["B A CD", "B CD A", "CD B A"]
-  expect solutions(exercises[6]).map(notation).sorted() == ["C AB DE", "C DE AB", "DE C AB"]
+  expect solutions_of(exercise_for(5)).map(notation).sorted() == ["B A CD", "B CD A", "CD B A"]
+  expect solutions_of(exercise_for(7)).map(notation).sorted() == ["C AB DE", "C DE AB", "DE C AB"]
 }
 
 test "a boundary that's a hundredth of a foot off doesn't match" {
   marker = Marker { name: "Iron pipe", station: each(108.39, 108.41) }
-  exercise = Exercise { ..exercises[0], markers: [marker] }
+  exercise = Exercise { ..exercise_for(1), markers: [marker] }
   expect not exercise.is_solved_by(arranged(exercise.tract, "B A"))
 }

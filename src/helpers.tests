@@ -4,6 +4,8 @@ import ./attempt { Action }
 import ./catalog { Number }
 import ./exercise { Exercise, Marker }
 import ./ground { Feet, Station }
+import ./strip { Parcel }
+import ./survey
 import ./tract { Deed, Description, Tract }
 
 pub const all_numbers: List<Number> = [1, 100, 200, 300].flat_map(first => catalog.series_of(first))
@@ -63,6 +65,16 @@ pub fn reachable(tract: Tract) -> List<Arrangement> {
 pub fn arranged(tract: Tract, sales: Str) -> Arrangement {
   reachable(tract).first_where(candidate => notation(candidate) == sales)
     else panic("can't reach {sales}")
+}
+
+// Finds the solutions by making moves. It checks vetting, so it mustn't use vetting's own search.
+pub fn solutions_of(exercise: Exercise) -> List<Arrangement> {
+  reachable(exercise.tract).filter(arrangement => exercise.is_solved_by(arrangement))
+}
+
+// Returns the parcels from west to east.
+pub fn parcels_of(tract: Tract, arrangement: Arrangement) -> List<Parcel> {
+  survey.lay_out(tract, arrangement).strip.parcels.sorted_by(parcel => parcel.span.west)
 }
 
 // Reads a practice tract's third hint, and returns its sales as `notation` would write them.

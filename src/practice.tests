@@ -2,16 +2,8 @@
 import codec
 import sha256
 import ./course { exercises }
-import ./helpers { notation, reachable, spelled_out }
-import ./strip { DeedId, Parcel }
-
-fn parcels_of(tract: Tract, arrangement: Arrangement) -> List<Parcel> {
-  survey.lay_out(tract, arrangement).strip.parcels.sorted_by(parcel => parcel.span.west)
-}
-
-fn solutions_of(exercise: Exercise) -> List<Arrangement> {
-  reachable(exercise.tract).filter(arrangement => exercise.is_solved_by(arrangement))
-}
+import ./helpers { notation, parcels_of, solutions_of, spelled_out }
+import ./strip { DeedId }
 
 fn deed_of(tract: Tract, buyer: Str) -> DeedId {
   tract.deeds.find_where(deed => deed.buyer == buyer) else panic("{buyer} isn't a buyer")

@@ -1,4 +1,4 @@
-import ./course { exercises }
+import ./catalog { exercise_for }
 import ./helpers { all_numbers, each_of, reachable }
 import ./survey
 
@@ -21,6 +21,6 @@ test "every parcel and gap has room between its lines, and a line is under a mar
 }
 
 test "four landmarks need ten columns" {
-  expect Scale.fit(exercises[0], 9) is none
-  expect Scale.fit(exercises[0], 10) is not none
+  expect Scale.fit(exercise_for(1), 9) is none
+  expect Scale.fit(exercise_for(1), 10) is not none
 }

@@ -1,4 +1,4 @@
-import ./course { exercises }
+import ./catalog { exercise_for }
 import ./ground { Feet, Station }
 import ./helpers { markers_at, notation, tract_of }
 import ./tract { Description }
@@ -9,17 +9,17 @@ fn flaw_of(tract: Tract, stations: [Station], subdivisions: Size) -> Flaw? {
 }
 
 test "exercise 5 passes, and Brook came before Ash in each of its solutions" {
-  key = vet(exercises[4].tract, exercises[4].markers, 1)
+  key = vet(exercise_for(5).tract, exercise_for(5).markers, 1)
   expect key.solutions.map(notation).sorted() == ["B A CD", "B CD A", "CD B A"]
   expect key.precedence == Precedence { earlier: 1, later: 0 }
 }
 
 test "without its gun barrel, exercise 5 doesn't settle Ash's ground" {
-  expect flaw_of(exercises[4].tract, [160, 268.37], 1) == :unsettled_ground
+  expect flaw_of(exercise_for(5).tract, [160, 268.37], 1) == :unsettled_ground
 }
 
 test "exercise 2 suits no level, since it's solved both with a subdivision and without" {
-  expect flaw_of(exercises[1].tract, [100, 210], each(0, 1, 2)) == :wrong_subdivisions
+  expect flaw_of(exercise_for(2).tract, [100, 210], each(0, 1, 2)) == :wrong_subdivisions
 }
 
 test "a tract has to have a solution, which isn't the opening arrangement" {
@@ -30,7 +30,7 @@ test "a tract has to have a solution, which isn't the opening arrangement" {
 }
 
 test "order has to matter" {
-  expect flaw_of(exercises[3].tract, [96.57, 144.85], 1) == :order_is_free
+  expect flaw_of(exercise_for(4).tract, [96.57, 144.85], 1) == :order_is_free
 }
 
 test "every buyer has to get some ground" {
@@ -49,8 +49,9 @@ test "no arrangement may shift a lot off its call, even one that isn't a solutio
 }
 
 test "the markers' rows and labels have to fit" {
-  expect fits_the_screen(exercises[9].tract, markers_at([100, 200]))
-  expect flaw_of(exercises[9].tract, each([100, 200, 300], [170, 100], [100, 440]), 2) == :crowded
+  expect fits_the_screen(exercise_for(10).tract, markers_at([100, 200]))
+  expect flaw_of(exercise_for(10).tract, each([100, 200, 300], [170, 100], [100, 440]), 2)
+    == :crowded
 }
 
 test "a believable tract is 150 to 700 ft on paper, and is off by up to 5%" {
@@ -81,5 +82,5 @@ test "a believable deed is 30 ft wide, between the corners and inside no other" 
     expect is_believable(tract_of(200, measured, [:from_west(0, 100), deed])) == expected
   }
 
-  expect flaw_of(exercises[6].tract, [190], 2) == :unbelievable
+  expect flaw_of(exercise_for(7).tract, [190], 2) == :unbelievable
 }

@@ -1,5 +1,5 @@
 // Examples of the arithmetic's wording. worksheet_audit.tests checks it for every arrangement.
-import ./course { exercises }
+import ./catalog { Number, exercise_for }
 import ./helpers { arranged, notation }
 import ./player {
   arithmetic_lines, down, go_to, keys_from_hint, nest_next, play, screen_after, single_spaced,
@@ -34,14 +34,19 @@ test "the first exercise's arithmetic, word for word" {
 }
 
 test "the tract's error is named a shortage, a surplus or no error" {
-  verdicts = exercises[..3].map(exercise => tract_section(exercise.tract).lines[0])
+  verdicts = [1, 2, 3].map(number => tract_section(exercise_for(number).tract).lines[0])
   expect verdicts[0].ends_with(": 188.40 - 200.00 = -11.60 ft, a shortage")
   expect verdicts[1].ends_with(": 309.60 - 300.00 = 9.60 ft, a surplus")
   expect verdicts[2].ends_with(": 330.00 - 330.00 = 0.00 ft, no error")
 }
 
+fn sections_for(number: Number, sales: Str) -> List<Section> {
+  exercise = exercise_for(number)
+  work_out(exercise, arranged(exercise.tract, sales))
+}
+
 test "a later deed's steps take off what the earlier one holds" {
-  sections = work_out(exercises[0], arranged(exercises[0].tract, "B A"))
+  sections = sections_for(1, "B A")
   expect sections[1].lines[1] == "  from (188.40 - 80.00 = 108.40) to 188.40"
   expect sections[2].heading == "Sale 2: Ames"
   expect sections[2].lines == [
@@ -54,7 +59,7 @@ test "a later deed's steps take off what the earlier one holds" {
 }
 
 test "a call that passes a corner is cut back" {
-  exercise = Exercise { ..exercises[0], tract: Tract { ..exercises[0].tract, measured: 110 } }
+  exercise = Exercise { ..exercise_for(1), tract: Tract { ..exercise_for(1).tract, measured: 110 } }
   lines = work_out(exercise, arranged(exercise.tract, "A B")).flat_map(section => section.lines)
   expect lines.has("Less what lies outside the tract: 120.00 - 10.00 = 110.00")
   expect lines.has("Bell gets 0.00 ft")
@@ -112,7 +117,7 @@ test "deeds that were sold alone have no such sum" {
 }
 
 test "a subdivision's steps prorate what's left" {
-  section = work_out(exercises[6], arranged(exercises[6].tract, "C AB DE"))[2]
+  section = sections_for(7, "C AB DE")[2]
   expect section.heading == "Sale 2: Agnew, Baird, created together"
   expect section.lines[4..] == [
     "Width called for: 240.00 - 0.00 = 240.00",
@@ -153,7 +158,7 @@ test "shares that add up need no word about adjusting" {
 }
 
 test "shares that come to too little are printed as they are, and then adjusted" {
-  expect work_out(exercises[5], arranged(exercises[5].tract, "D ABC"))[2].lines[10..] == [
+  expect sections_for(6, "D ABC")[2].lines[10..] == [
     "  Adair: 110.00 × 256.90 ÷ 270.00 = 104.66",
     "  Blake: 70.00 × 256.90 ÷ 270.00 = 66.60",
     "  Cross: 90.00 × 256.90 ÷ 270.00 = 85.63",
@@ -179,7 +184,7 @@ test "the hundredth that Blake gains is in the table, and solves the exercise" {
 }
 
 test "two halves both go up, and then the east lot gives a hundredth back" {
-  expect work_out(exercises[3], arranged(exercises[3].tract, "A BC"))[2].lines[7..] == [
+  expect sections_for(4, "A BC")[2].lines[7..] == [
     "  Birch: 50.00 × 189.70 ÷ 200.00 = 47.43",
     "  Cobb: 150.00 × 189.70 ÷ 200.00 = 142.28",
     "In all: 47.43 + 142.28 = 189.71",
@@ -219,8 +224,8 @@ fn findings(exercise: Exercise, sales: Str) -> List<Text> {
 }
 
 test "a marker's finding names its line or measures the miss" {
-  expect findings(exercises[0], "A B") == ["the nearest line is 11.60 ft to the east"]
-  expect findings(exercises[4], "B A D C") == [
+  expect findings(exercise_for(1), "A B") == ["the nearest line is 11.60 ft to the east"]
+  expect findings(exercise_for(5), "B A D C") == [
     "on the line between Ash and Brook",
     "on the line between Brook and unsold ground",
     "the nearest line is 4.12 ft to the west",
