@@ -35,6 +35,18 @@ test "the arithmetic is for the player's own arrangement, and scrolls to its end
   expect screen_after("lw" + down.repeat(20)).contains("on the line between Ames and Bell")
 }
 
+const page_up = "\x1b[5~"
+const page_down = "\x1b[6~"
+
+test "the arithmetic scrolls by a page, and opens again at its top" {
+  expect panel_words(screen_after("lw")).starts_with("The tract Measured")
+
+  keys = "lw" + page_down
+  expect panel_words(screen_after(keys))
+    .ends_with("Iron pipe at 108.40: on the line between Ames and Bell")
+  expect screen_after(keys + each(page_up, "ww")) == screen_after("lw")
+}
+
 fn keys_to_each_solution() -> Text {
   number = each(1..=solving_keys.size)
   go_to(number) + solving_keys[number - 1]

@@ -17,6 +17,16 @@ test "leading zeros don't count toward the three digits" {
   expect title_after("t" + each("007", "0007") + "\r").starts_with("The Chapel Lot")
 }
 
+test "a zero is an entry, and erasing it leads to the lowest unsolved tract again" {
+  zero = screen_after("t0")
+  expect zero.contains("399: 0__") and zero.contains("Enter go there")
+
+  keys = each("t", "t0\x7f", "t0\x7f\x7f")
+  empty = screen_after(keys)
+  expect empty.contains("399: ___") and empty.contains("Enter lowest unsolved tract")
+  expect title_after(keys + "\r").starts_with("Tract 100")
+}
+
 test "any other number is refused with both ranges, and changes nothing" {
   keys = "lt{each("0", "000", "0000", "11", "99", "400", "0400", "999")}\r"
   screen = screen_after(keys)
@@ -27,6 +37,18 @@ test "any other number is refused with both ranges, and changes nothing" {
 
   next = each("u", "n", go_to(1))
   expect screen_after(keys + next) == screen_after("l" + next)
+}
+
+test "a refusal covers the hint, which is back after a change of exercise" {
+  keys = "ht11\r" + each("", "ww", "ww??", "ww??t\x1b")
+  var app = App.new(), session = ui.Session.new((80, 24))
+  session.send_keys("\r" + keys)
+  refused = render(edit session, edit app)
+  expect refused.contains("No such number") and not refused.contains("Hint 1 of 2")
+
+  session.send_keys("np")
+  reopened = render(edit session, edit app)
+  expect reopened.contains("Hint 1 of 2") and not reopened.contains("No such number")
 }
 
 test "the board's keys do nothing at the prompt, and Esc cancels it" {

@@ -27,6 +27,11 @@ test "the arrows nest deeds into a subdivision and split it again" {
   expect screen_after(keys + "r").contains("3 ── Cobb")
 }
 
+test "a restart before any move changes nothing, and leaves nothing to undo" {
+  expect screen_after("r").contains("Nobody gained or lost by that.")
+  expect screen_after("ru").contains("There's nothing to undo.")
+}
+
 // These keys open exercise 7, which lists Agnew, Baird, Chapel, Dove and Ellis, and select a deed.
 const to_chapel = go_to(7) + down + down
 const to_dove = to_chapel + down
@@ -98,6 +103,15 @@ test "each exercise keeps its arrangement and its check mark" {
   expect screen_after("ln").contains("More or Less") and screen_after("ln").contains("✓  2  3")
   expect screen_after("lnp").contains("Solved")
   expect screen_after("p").contains("The Courthouse Fire")
+}
+
+test "each exercise keeps its selection, its notice and its place in the hints" {
+  away = go_to(10) + down + "hhnh"
+  expect screen_after(away).contains("Hint 1 of 2")
+
+  back = screen_after(away + "p")
+  expect back.contains("▶ 2 ── Bates") and back.contains("Hint 2 of 3")
+  expect screen_after(away + "ph").contains("Hint 3 of 3")
 }
 
 test "a number gives the same tract, unsolved, however it's reached" {

@@ -94,14 +94,18 @@ test "a share that ends in half a hundredth goes up" {
   ]
 }
 
+// Returns the names on the map, followed by the widths.
+fn map_words(screen: Str) -> Text {
+  rows = screen.lines().filter(line => line.contains("│"))
+  single_spaced(rows[..2].join("").replace("│", " ").replace("·", " "))
+}
+
 test "the map, the table and the findings follow each lot's own sum" {
   keys = go_to(100) + nest_next.repeat(3)
   expect sums_after(keys)[1] == "Bailey: 90.00 × 404.69 ÷ 430.00 = 84.70"
 
   screen = screen_after(keys)
-  map_words =
-    single_spaced(screen.lines().filter(line => line.contains("│")).join("").replace("│", " "))
-  expect map_words.starts_with("Abel Bailey Curtis Drew 94.11 84.70 103.53 122.35")
+  expect map_words(screen) == "Abel Bailey Curtis Drew 94.11 84.70 103.53 122.35"
   expect table_rows(screen)
     == ["1 ┬─ Abel 94.11", "├─ Bailey 84.70", "├─ Curtis 103.53", "└─ Drew 122.35"]
   expect screen.lines().any(line => {
@@ -230,4 +234,15 @@ test "a marker's finding names its line or measures the miss" {
     "on the line between Brook and unsold ground",
     "the nearest line is 4.12 ft to the west",
   ]
+}
+
+test "a marker in the middle of a gap of two hundredths is unmatched" {
+  keys = go_to(303) + down + down + nest_next.repeat(3) + down + "ll"
+  (app, screen) = play(keys)
+  expect notation(app.attempt().arrangement) == "B CDEF A"
+  expect arithmetic_lines(keys).has("Unsold gap: 120.02 - 120.00 = 0.02")
+  expect screen.contains("✗ Gun barrel at 120.01: the nearest line is 0.01 ft to the east")
+  expect screen.contains("✓ Granite post at 490.14") and not screen.contains("Solved")
+  expect map_words(screen).starts_with("Arnold gap Bowen")
+    and map_words(screen).contains("120.00 0.02")
 }
