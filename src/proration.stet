@@ -1,11 +1,15 @@
 // How lots that were created together share their ground.
+//
+// Each lot's own share is prorated and rounded by itself. If those don't add up to the ground, lots
+// are tried from the west, and one gets its difference instead if that takes up an odd hundredth.
+// The arithmetic page teaches the same steps in the same words.
 import ./ground { Feet }
 
 // Returns `available` × `part` ÷ `whole` to the nearest hundredth of a foot, with a half rounded
 // up.
 pub fn proportion(available: Feet, part: Feet, whole: Feet) -> Feet {
   require available >= 0 and part >= 0 and whole > 0
-  claim is_rounded(result, available, part, whole)
+  claim result.units == nearest_hundredths(available, part, whole)
 
   available.mul_div(part.units, whole.units, :half_up) else panic("a share fits as its whole does")
 }
@@ -14,7 +18,6 @@ pub fn proportion(available: Feet, part: Feet, whole: Feet) -> Feet {
 pub fn own_shares(available: Feet, widths: [Feet]) -> List<Feet> {
   require available >= 0 and widths.size > 0 and widths.all(width => width > 0)
   claim result.size == widths.size
-  claim every lot, share in result { is_rounded(share, available, widths[lot], widths.sum()) }
   claim every lot, share in result {
     share.units == nearest_hundredths(available, widths[lot], widths.sum())
   }
@@ -39,19 +42,22 @@ pub fn prorate(available: Feet, widths: [Feet]) -> List<Feet> {
 
   // Markers in exercise 6 and in several practice tracts depend on which lots are adjusted, and the
   // worksheet teaches it.
-  between_lines = widths_between_rounded_lines(available, widths)
+  differences = lot_differences(available, widths)
   spec own = shares
   spec odd = left_over
-  prove every lot, width in between_lines { -1 <= width.units - own[lot].units <= 1 }
-  prove every lot, width in between_lines { width.units == difference_for(lot, available, widths) }
-  for lot, width in between_lines {
+  prove every lot, difference in differences { -1 <= difference.units - own[lot].units <= 1 }
+  prove every lot, difference in differences {
+    difference.units == difference_for(lot, available, widths)
+  }
+
+  for lot, difference in differences {
     invariant shares.sum() + left_over == available
     invariant every at in lot..shares.size { shares[at] == own[at] }
 
     // No lot is passed over while there's a hundredth that it could take up.
-    invariant every at in 0..lot { shares[at] == own[at] or shares[at] == between_lines[at] }
+    invariant every at in 0..lot { shares[at] == own[at] or shares[at] == differences[at] }
     invariant every at in 0..lot {
-      if between_lines[at].units - own[at].units == odd.units.sign() and shares[at] == own[at] {
+      if differences[at].units - own[at].units == odd.units.sign() and shares[at] == own[at] {
         left_over == 0 and every east in at..lot { shares[east] == own[east] }
       }
     }
@@ -59,14 +65,14 @@ pub fn prorate(available: Feet, widths: [Feet]) -> List<Feet> {
     // The lots still to come can always take up what's left over.
     invariant left_over == 0
       or if odd > 0 {
-        0 < left_over <= between_lines[lot..].sum() - own[lot..].sum()
+        0 < left_over <= differences[lot..].sum() - own[lot..].sum()
       } else {
-        between_lines[lot..].sum() - own[lot..].sum() <= left_over < 0
+        differences[lot..].sum() - own[lot..].sum() <= left_over < 0
       }
 
-    change = width - shares[lot]
+    change = difference - shares[lot]
     if (change > 0 and left_over > 0) or (change < 0 and left_over < 0) {
-      shares[lot] = width
+      shares[lot] = difference
       left_over -= change
     }
   }
@@ -74,37 +80,39 @@ pub fn prorate(available: Feet, widths: [Feet]) -> List<Feet> {
   shares
 }
 
-// Rounds the line after each lot, and not the lot's width, so these always add up.
-fn widths_between_rounded_lines(available: Feet, widths: [Feet]) -> List<Feet> {
+// Returns each lot's difference: the share of the lots to its west with it added, less their share
+// without it. Together these span the ground, so enough of them qualify to take up every odd
+// hundredth.
+fn lot_differences(available: Feet, widths: [Feet]) -> List<Feet> {
   require available >= 0 and widths.size > 0 and widths.all(width => width > 0)
   claim result.size == widths.size and result.sum() == available
-  claim every share in result { share >= 0 }
-  claim every lot, share in result { is_fair(share, available, widths[lot], widths.sum()) }
-  claim has_rounded_lines(result, available, widths)
-  claim every lot, share in result { share.units == difference_for(lot, available, widths) }
-
-  whole = widths.sum()
-  var shares = List<Feet>(), paper_line: Feet = 0, ground_line: Feet = 0
-  for lot, width in widths {
-    invariant paper_line == widths[..lot].sum() and ground_line == shares.sum()
-    invariant is_rounded(ground_line, available, paper_line, whole)
-    invariant shares.size == lot
-    invariant ground_line.units == nearest_hundredths(available, paper_line, whole)
-    invariant every at, share in shares { share.units == difference_for(at, available, widths) }
-    invariant every count in 1..=lot {
-      is_rounded(shares[..count].sum(), available, widths[..count].sum(), whole)
-    }
-
-    paper_line += width
-    next_line = proportion(available, paper_line, whole)
-    prove paper_line == widths[..lot + 1].sum()
-    prove next_line.units == nearest_hundredths(available, paper_line, whole)
-    prove next_line.units - ground_line.units == difference_for(lot, available, widths)
-    shares.push(next_line - ground_line)
-    ground_line = next_line
+  claim every lot, difference in result {
+    difference.units == difference_for(lot, available, widths)
   }
 
-  shares
+  claim every difference in result { difference >= 0 }
+  claim every lot, difference in result {
+    is_fair(difference, available, widths[lot], widths.sum())
+  }
+
+  whole = widths.sum()
+  var differences = List<Feet>(), west_width: Feet = 0, west_share: Feet = 0
+  for lot, width in widths {
+    invariant west_width == widths[..lot].sum() and west_share == differences.sum()
+    invariant differences.size == lot
+    invariant west_share.units == nearest_hundredths(available, west_width, whole)
+    invariant every at, done in differences { done.units == difference_for(at, available, widths) }
+
+    west_width += width
+    with_lot = proportion(available, west_width, whole)
+    prove west_width == widths[..lot + 1].sum()
+    prove with_lot.units == nearest_hundredths(available, west_width, whole)
+    prove with_lot.units - west_share.units == difference_for(lot, available, widths)
+    differences.push(with_lot - west_share)
+    west_share = with_lot
+  }
+
+  differences
 }
 
 // `share` is less than a hundredth of a foot away from `available` × `width` ÷ `whole`.
@@ -134,7 +142,8 @@ pub spec fn adjusts_from_the_west(shares: [Feet], available: Feet, widths: [Feet
   }
 }
 
-// Prorates the lots to the west of this one, with it and without it, and subtracts.
+// Prorates the lots to the west of this one, with it and without it, and subtracts. This is what
+// `lot_differences` is checked against, so the two mustn't share their working.
 spec fn difference_for(lot: Int, available: Feet, widths: [Feet]) -> Int {
   require 0 <= lot < widths.size
 
@@ -142,23 +151,13 @@ spec fn difference_for(lot: Int, available: Feet, widths: [Feet]) -> Int {
     - nearest_hundredths(available, widths[..lot].sum(), widths.sum())
 }
 
+// `available` × `width` ÷ `whole` in hundredths, to the nearest, with a half going up.
 spec fn nearest_hundredths(available: Feet, width: Feet, whole: Feet) -> Int {
   if whole > 0 {
     (2 * width.units * available.units + whole.units) / (2 * whole.units)
   } else {
     0
   }
-}
-
-// The line after each lot is on the hundredth nearest its exact place, and a half goes east.
-spec fn has_rounded_lines(shares: [Feet], available: Feet, widths: [Feet]) -> Bool {
-  shares.size == widths.size and every count in 1..=shares.size {
-    is_rounded(shares[..count].sum(), available, widths[..count].sum(), widths.sum())
-  }
-}
-
-spec fn is_rounded(line: Feet, available: Feet, part: Feet, whole: Feet) -> Bool {
-  -whole.units < 2 * (line.units * whole.units - available.units * part.units) <= whole.units
 }
 
 test "a shortage or a surplus is shared by width" {
@@ -170,7 +169,7 @@ test "each lot is rounded on its own, with a half going up" {
   expect prorate(402.75, [70, 95, 80, 65, 110]) == [67.13, 91.10, 76.71, 62.33, 105.48]
 }
 
-test "odd hundredths go where the rounded lines put them" {
+test "an odd hundredth goes to the first lot whose difference takes it up" {
   expect prorate(100, [50, 50, 50]) == [33.33, 33.34, 33.33]
   expect prorate(0.01, [50, 50]) == [0.01, 0]
   expect prorate(0, [50, 50]) == [0, 0]
@@ -180,7 +179,7 @@ test "only one lot is adjusted for each odd hundredth" {
   expect own_shares(100.02, [50, 50, 50, 50]) == [25.01, 25.01, 25.01, 25.01]
   expect prorate(100.02, [50, 50, 50, 50]) == [25.01, 25, 25.01, 25]
 
-  // Rounding every line would change three of these.
+  // Three of these lots' differences aren't their own shares.
   expect own_shares(375, [85, 130, 75, 110]) == [79.69, 121.88, 70.31, 103.13]
   expect prorate(375, [85, 130, 75, 110]) == [79.69, 121.87, 70.31, 103.13]
 }
