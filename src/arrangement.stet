@@ -1,4 +1,6 @@
 // The player's account of the sales: which deeds were made together, and in what order.
+part listing
+
 import ./ground { Feet, Span }
 import ./strip { DeedId }
 import ./tract { Tract }
@@ -100,136 +102,6 @@ pub fn Arrangement.new(tract: Tract) -> Arrangement {
   var calls = List<Span>()
   for deed in 0..count { calls.push(tract.paper_call(deed)) }
   Arrangement { sale_of: List.filled_by(count, deed => deed), sale_count: count, calls }
-}
-
-// Returns every arrangement of this tract's deeds. There are up to 1,631 for six.
-pub fn Arrangement.all(tract: Tract) -> List<Arrangement> {
-  claim every listed in result { listed.is_for(tract) }
-  claim every arrangement: Arrangement {
-    if arrangement.is_for(tract) { result.has(arrangement) }
-  }
-
-  calls = Arrangement.new(tract).calls
-  prove every arrangement: Arrangement {
-    if arrangement.is_for(tract) {
-      arrangement.calls == calls and arrangement.sale_count <= calls.size
-    }
-  } by {
-    has_no_more_sales_than_deeds(arrangement)
-  }
-
-  var all = List<Arrangement>()
-  for sale_count in 0..calls.size + 1 {
-    candidates = assignments(calls.size, sale_count)
-    for at, sale_of in candidates {
-      invariant every done: Arrangement {
-        if done.calls == calls
-            and (done.sale_count < sale_count
-              or (done.sale_count == sale_count and candidates[..at].has(done.sale_of))) {
-          all.has(done)
-        }
-      }
-
-      if is_arrangement(calls, sale_of, sale_count) {
-        all.push(Arrangement { sale_of, sale_count, calls })
-      }
-    }
-  }
-
-  all
-}
-
-proof fn has_no_more_sales_than_deeds(arrangement: Arrangement) {
-  claim arrangement.sale_count <= arrangement.sale_of.size
-
-  pigeonhole(range_list(0, arrangement.sale_count), sale => sale, arrangement.sale_of)
-}
-
-// Returns every way to put each deed in one of the sales.
-fn assignments(deed_count: Size, sale_count: Size) -> List<List<SaleId>> {
-  claim every sale_of in result { is_assignment(sale_of, deed_count, sale_count) }
-  claim every sale_of: List<SaleId> {
-    if is_assignment(sale_of, deed_count, sale_count) { result.has(sale_of) }
-  }
-
-  if deed_count == 0 { return [[]] }
-
-  last = deed_count - 1
-  shorter = assignments(last, sale_count)
-  var all = List<List<SaleId>>()
-  for at, others in shorter {
-    invariant every done: List<SaleId> {
-      if done.size == deed_count and done[last] < sale_count and shorter[..at].has(done[..last]) {
-        all.has(done)
-      }
-    }
-
-    longer: List<List<SaleId>> = List.filled_by(sale_count, sale => others + [sale])
-    prove every next: List<SaleId> {
-      if next.size == deed_count and next[last] < sale_count and next[..last] == others {
-        longer[next[last]] == next
-      }
-    }
-
-    all += longer
-  }
-
-  prove every sale_of: List<SaleId> {
-    if is_assignment(sale_of, deed_count, sale_count) {
-      is_assignment(sale_of[..last], last, sale_count) and shorter.has(sale_of[..last])
-    }
-  }
-
-  all
-}
-
-spec fn is_assignment(sale_of: [SaleId], deed_count: Int, sale_count: Int) -> Bool {
-  sale_of.size == deed_count and every sale in sale_of { sale < sale_count }
-}
-
-spec fn are_listed_in_order(calls: [Span]) -> Bool {
-  (every call in calls { call.west < call.east })
-    and every east in 0..calls.size, west in 0..east { calls[west].west <= calls[east].west }
-}
-
-// No sale is empty, and each subdivision is a run of neighbors that are free to nest.
-fn is_arrangement(calls: [Span], sale_of: [SaleId], sale_count: Size) -> Bool {
-  proved require calls.size == sale_of.size and are_listed_in_order(calls)
-  claim result
-    == ((every sale in 0..sale_count { sale_of.has(sale) })
-      and has_no_paper_gaps(calls, sale_of)
-      and sells_inner_deeds_alone(calls, sale_of))
-
-  // With no gap, the hundredth just west of a later lot is in one that's listed before it.
-  prove every east in 0..calls.size, west in 0..east {
-    if has_no_paper_gaps(calls, sale_of) and sale_of[west] == sale_of[east] {
-      calls[west].west == calls[east].west
-        or describes(calls, sale_of, sale_of[east], calls[east].west - 0.01)
-    }
-  }
-
-  prove every east in 0..calls.size, west in 0..east {
-    if has_no_paper_gaps(calls, sale_of) and sale_of[west] == sale_of[east] {
-      continues_run(calls, sale_of, east)
-    }
-  }
-
-  (every sale in 0..sale_count { sale_of.has(sale) })
-    and every east in 0..calls.size, west in 0..east {
-      sale_of[west] != sale_of[east]
-        or (continues_run(calls, sale_of, east)
-          and not has_outer(calls, west)
-          and not has_outer(calls, east))
-    }
-}
-
-// The deed touches a lot of its own sale that's listed before it.
-fn continues_run(calls: [Span], sale_of: [SaleId], deed: DeedId) -> Bool {
-  require deed < calls.size and calls.size == sale_of.size
-
-  any lot in 0..deed {
-    sale_of[lot] == sale_of[deed] and calls[lot].touches(calls[deed])
-  }
 }
 
 fn has_outer(calls: [Span], deed: DeedId) -> Bool {
