@@ -13,57 +13,62 @@ pub type SaleId = Size
 pub type Arrangement {
   pub readonly sale_of: List<SaleId>,
   pub readonly sale_count: Size,
-  calls: List<Span>,  // where each deed lies on the paper frontage
+  paper_calls: List<Span>,  // where each deed lies on the paper frontage
 }
-  claim @calls.size == @sale_of.size
-  claim every call in @calls { call.west < call.east }
-  claim every east in 0..@calls.size, west in 0..east { @calls[west].west <= @calls[east].west }
+  claim @paper_calls.size == @sale_of.size
+  claim every call in @paper_calls { call.west < call.east }
+  claim every east in 0..@paper_calls.size, west in 0..east {
+    @paper_calls[west].west <= @paper_calls[east].west
+  }
   claim every sale in @sale_of { sale < @sale_count }
   claim every sale in 0..@sale_count { @sale_of.has(sale) }
   // Every subdivision is an unbroken run of neighbors.
-  claim has_no_paper_gaps(@calls, @sale_of)
-  claim sells_inner_deeds_alone(@calls, @sale_of)
+  claim has_no_paper_gaps(@paper_calls, @sale_of)
+  claim sells_inner_deeds_alone(@paper_calls, @sale_of)
 
 // The arrangement's copy of the paper calls is this tract's.
 pub spec fn Arrangement.is_for(self, tract: Tract) -> Bool {
-  @calls.size == tract.deeds.size and every deed, call in @calls { call == tract.paper_call(deed) }
+  @paper_calls.size == tract.deeds.size
+    and every deed, call in @paper_calls { call == tract.paper_call(deed) }
 }
 
 // On paper, all of the ground between a sale's outermost lines is in one of its deeds.
-spec fn has_no_paper_gaps(calls: [Span], sale_of: [SaleId]) -> Bool {
-  require calls.size == sale_of.size
+spec fn has_no_paper_gaps(paper_calls: [Span], sale_of: [SaleId]) -> Bool {
+  require paper_calls.size == sale_of.size
 
-  every west in 0..calls.size, east in 0..calls.size, station: Feet {
-    if sale_of[west] == sale_of[east] and calls[west].west <= station < calls[east].east {
-      describes(calls, sale_of, sale_of[west], station)
+  every west in 0..paper_calls.size, east in 0..paper_calls.size, station: Feet {
+    if sale_of[west] == sale_of[east]
+        and paper_calls[west].west <= station < paper_calls[east].east {
+      describes(paper_calls, sale_of, sale_of[west], station)
     }
   }
 }
 
-spec fn describes(calls: [Span], sale_of: [SaleId], sale: Int, station: Feet) -> Bool {
-  require calls.size == sale_of.size
+spec fn describes(paper_calls: [Span], sale_of: [SaleId], sale: Int, station: Feet) -> Bool {
+  require paper_calls.size == sale_of.size
 
-  any lot, call in calls { sale_of[lot] == sale and call.covers(station) }
+  any lot, call in paper_calls { sale_of[lot] == sale and call.covers(station) }
 }
 
-spec fn sells_inner_deeds_alone(calls: [Span], sale_of: [SaleId]) -> Bool {
-  require calls.size == sale_of.size
+spec fn sells_inner_deeds_alone(paper_calls: [Span], sale_of: [SaleId]) -> Bool {
+  require paper_calls.size == sale_of.size
 
-  every deed in 0..calls.size, other in 0..calls.size {
-    if other != deed and sale_of[other] == sale_of[deed] { not is_inner(calls, deed) }
+  every deed in 0..paper_calls.size, other in 0..paper_calls.size {
+    if other != deed and sale_of[other] == sale_of[deed] { not is_inner(paper_calls, deed) }
   }
 }
 
 // The deed lies wholly inside another.
-spec fn is_inner(calls: [Span], deed: Int) -> Bool {
-  require 0 <= deed < calls.size
+spec fn is_inner(paper_calls: [Span], deed: Int) -> Bool {
+  require 0 <= deed < paper_calls.size
 
-  any outer, call in calls {
-    outer != deed and call.west <= calls[deed].west and calls[deed].east <= call.east
+  any outer, call in paper_calls {
+    outer != deed and call.west <= paper_calls[deed].west and paper_calls[deed].east <= call.east
   }
 }
 
-spec fn lies_west_of(one: Span, other: Span) -> Bool {
+// The two may still overlap.
+spec fn begins_and_ends_west_of(one: Span, other: Span) -> Bool {
   one.west < other.west and one.east < other.east
 }
 
@@ -99,16 +104,16 @@ pub fn Arrangement.new(tract: Tract) -> Arrangement {
   claim every deed, sale in result.sale_of { sale == deed }
 
   count = tract.deeds.size
-  var calls = List<Span>()
-  for deed in 0..count { calls.push(tract.paper_call(deed)) }
-  Arrangement { sale_of: List.filled_by(count, deed => deed), sale_count: count, calls }
+  var paper_calls = List<Span>()
+  for deed in 0..count { paper_calls.push(tract.paper_call(deed)) }
+  Arrangement { sale_of: List.filled_by(count, deed => deed), sale_count: count, paper_calls }
 }
 
-fn has_outer(calls: [Span], deed: DeedId) -> Bool {
-  require deed < calls.size
-  claim result == is_inner(calls, deed)
+fn has_outer(paper_calls: [Span], deed: DeedId) -> Bool {
+  require deed < paper_calls.size
+  claim result == is_inner(paper_calls, deed)
 
-  any outer, call in calls { outer != deed and call.encloses(calls[deed]) }
+  any outer, call in paper_calls { outer != deed and call.encloses(paper_calls[deed]) }
 }
 
 // Returns a sale's deeds, from west to east.
@@ -121,7 +126,7 @@ pub fn Arrangement.lots(self, sale: SaleId) -> List<DeedId> {
 
   // The list's order is the order on paper, for both of a lot's lines.
   claim every east in 0..result.size, west in 0..east {
-    lies_west_of(@calls[result[west]], @calls[result[east]])
+    begins_and_ends_west_of(@paper_calls[result[west]], @paper_calls[result[east]])
   }
 
   var lots = List<DeedId>()
@@ -160,12 +165,12 @@ spec fn Move.acts_on(self, sale: Int, selected: Int) -> Bool {
 
 // This sale and the one above it have a pair of neighbors, and neither has to be sold alone.
 spec fn Arrangement.can_nest(self, sale: Int) -> Bool {
-  any lot in 0..@calls.size, above in 0..@calls.size {
+  any lot in 0..@paper_calls.size, above in 0..@paper_calls.size {
     @sale_of[lot] == sale
       and @sale_of[above] == sale - 1
-      and are_neighbors(@calls[lot], @calls[above])
-      and not is_inner(@calls, lot)
-      and not is_inner(@calls, above)
+      and are_neighbors(@paper_calls[lot], @paper_calls[above])
+      and not is_inner(@paper_calls, lot)
+      and not is_inner(@paper_calls, above)
   }
 }
 
@@ -178,25 +183,28 @@ spec fn Arrangement.is_true_reason(self, reason: Refusal, move: Move, selected: 
     :nothing_above(can_nest_below) =>
       move is :nest and selected == 0 and can_nest_below == @can_nest(1)
     :not_neighbors => move is :nest and selected > 0 and every deed, sale in @sale_of {
-      if move.acts_on(sale, selected) { not is_inner(@calls, deed) }
+      if move.acts_on(sale, selected) { not is_inner(@paper_calls, deed) }
     }
     :lies_inside(inner, outer) => move is :nest
       and inner != outer
-      and max(inner, outer) < @calls.size
+      and max(inner, outer) < @paper_calls.size
       and move.acts_on(@sale_of[inner], selected)
-      and @calls[outer].west <= @calls[inner].west
-      and @calls[inner].east <= @calls[outer].east
+      and @paper_calls[outer].west <= @paper_calls[inner].west
+      and @paper_calls[inner].east <= @paper_calls[outer].east
   }
 }
 
 // On paper, this lot lies east of the cut that a split at `deed` makes. That's the deed's west
 // line, or its east line if it's the westernmost lot of its subdivision.
 spec fn Arrangement.is_east_of_cut(self, lot: Int, deed: Int) -> Bool {
-  require 0 <= lot < @calls.size and 0 <= deed < @calls.size
+  require 0 <= lot < @paper_calls.size and 0 <= deed < @paper_calls.size
 
-  if lot != deed { return lies_west_of(@calls[deed], @calls[lot]) }
-  any other, call in @calls {
-    @sale_of[other] == @sale_of[deed] and lies_west_of(call, @calls[deed])
+  if lot != deed {
+    return begins_and_ends_west_of(@paper_calls[deed], @paper_calls[lot])
+  }
+
+  any other, call in @paper_calls {
+    @sale_of[other] == @sale_of[deed] and begins_and_ends_west_of(call, @paper_calls[deed])
   }
 }
 
@@ -209,7 +217,7 @@ spec fn is_exchange(before: [SaleId], after: [SaleId], one: Int, other: Int) -> 
 
 pub fn Arrangement.after(self, move: Move, deed: DeedId) -> Arrangement {
   claim if succeeds {
-    result.sale_of.size == @sale_of.size and result.calls == @calls
+    result.sale_of.size == @sale_of.size and result.paper_calls == @paper_calls
   }
 
   // A sale can always change places with the one before or after it, if there is one.
@@ -278,7 +286,7 @@ pub fn Arrangement.after(self, move: Move, deed: DeedId) -> Arrangement {
 }
 
 spec fn Arrangement.has_inner_deed(self, sale: Int) -> Bool {
-  any deed, its_sale in @sale_of { its_sale == sale and is_inner(@calls, deed) }
+  any deed, its_sale in @sale_of { its_sale == sale and is_inner(@paper_calls, deed) }
 }
 
 // Fails if this is the sale of a deed that lies wholly inside another.
@@ -288,17 +296,21 @@ fn Arrangement.refuse_inner_deed(self, sale: SaleId) {
   lots = @lots(sale)
   for at, inner in lots {
     // Without this, the proof depends on a long search.
-    invariant every done in 0..at { not is_inner(@calls, lots[done]) }
+    invariant every done in 0..at { not is_inner(@paper_calls, lots[done]) }
 
-    for outer, call in @calls {
-      if outer != inner and call.encloses(@calls[inner]) { fail Refusal.lies_inside(inner, outer) }
+    for outer, call in @paper_calls {
+      if outer != inner and call.encloses(@paper_calls[inner]) {
+        fail Refusal.lies_inside(inner, outer)
+      }
     }
   }
 }
 
 fn Arrangement.adjoins_previous(self, sale: SaleId) -> Bool {
-  any lot in 0..@calls.size, above in 0..@calls.size {
-    @sale_of[lot] == sale and @sale_of[above] == sale - 1 and @calls[lot].touches(@calls[above])
+  any lot in 0..@paper_calls.size, above in 0..@paper_calls.size {
+    @sale_of[lot] == sale
+      and @sale_of[above] == sale - 1
+      and @paper_calls[lot].touches(@paper_calls[above])
   }
 }
 
@@ -330,16 +342,17 @@ fn Arrangement.merged_with_previous(self, merged: SaleId) -> Arrangement {
   prove every sale in 0..@sale_count - 1 { sale_of.has(sale) }
 
   // Each sale keeps all of its ground, and there's none between the two that merge.
-  prove every lot in 0..@calls.size, station: Feet {
-    if describes(@calls, @sale_of, @sale_of[lot], station) {
-      describes(@calls, sale_of, sale_of[lot], station)
+  prove every lot in 0..@paper_calls.size, station: Feet {
+    if describes(@paper_calls, @sale_of, @sale_of[lot], station) {
+      describes(@paper_calls, sale_of, sale_of[lot], station)
     }
   }
 
-  prove every west in 0..@calls.size, east in 0..@calls.size, station: Feet {
-    if sale_of[west] == sale_of[east] and @calls[west].west <= station < @calls[east].east {
-      describes(@calls, @sale_of, @sale_of[west], station)
-        or describes(@calls, @sale_of, @sale_of[east], station)
+  prove every west in 0..@paper_calls.size, east in 0..@paper_calls.size, station: Feet {
+    if sale_of[west] == sale_of[east]
+        and @paper_calls[west].west <= station < @paper_calls[east].east {
+      describes(@paper_calls, @sale_of, @sale_of[west], station)
+        or describes(@paper_calls, @sale_of, @sale_of[east], station)
     }
   }
 
@@ -352,11 +365,13 @@ fn Arrangement.split_beside(self, deed: DeedId) -> Arrangement {
   lots = @lots(subdivision)
   if lots.all(lot => lot == deed) { fail Refusal.already_alone }
 
-  // The east part has the lots that begin at the cut or beyond it.
-  line = @calls[deed].west
-  cut = if lots.any(lot => @calls[lot].west < line) { line } else { line + 0.01 }
+  // The east part has the lots that begin at the cut or beyond it. A cut at the westernmost lot's
+  // own line would leave nothing to its west, so that one goes a hundredth further. No other lot
+  // begins on the same line, or one of the two would lie wholly inside the other.
+  line = @paper_calls[deed].west
+  cut = if lots.any(lot => @paper_calls[lot].west < line) { line } else { line + 0.01 }
   sale_of: List<SaleId> = List.filled_by(@sale_of.size, lot => {
-    (sale, is_east) = (@sale_of[lot], @calls[lot].west >= cut)
+    (sale, is_east) = (@sale_of[lot], @paper_calls[lot].west >= cut)
     if sale > subdivision or (sale == subdivision and is_east) { sale + 1 } else { sale }
   })
 

@@ -8,29 +8,29 @@ pub fn Arrangement.all(tract: Tract) -> List<Arrangement> {
     if arrangement.is_for(tract) { result.has(arrangement) }
   }
 
-  calls = Arrangement.new(tract).calls
+  paper_calls = Arrangement.new(tract).paper_calls
   prove every arrangement: Arrangement {
     if arrangement.is_for(tract) {
-      arrangement.calls == calls and arrangement.sale_count <= calls.size
+      arrangement.paper_calls == paper_calls and arrangement.sale_count <= paper_calls.size
     }
   } by {
     has_no_more_sales_than_deeds(arrangement)
   }
 
   var all = List<Arrangement>()
-  for sale_count in 0..calls.size + 1 {
-    candidates = assignments(calls.size, sale_count)
+  for sale_count in 0..paper_calls.size + 1 {
+    candidates = assignments(paper_calls.size, sale_count)
     for at, sale_of in candidates {
       invariant every done: Arrangement {
-        if done.calls == calls
+        if done.paper_calls == paper_calls
             and (done.sale_count < sale_count
               or (done.sale_count == sale_count and candidates[..at].has(done.sale_of))) {
           all.has(done)
         }
       }
 
-      if is_arrangement(calls, sale_of, sale_count) {
-        all.push(Arrangement { sale_of, sale_count, calls })
+      if is_arrangement(paper_calls, sale_of, sale_count) {
+        all.push(Arrangement { sale_of, sale_count, paper_calls })
       }
     }
   }
@@ -86,47 +86,49 @@ spec fn is_assignment(sale_of: [SaleId], deed_count: Int, sale_count: Int) -> Bo
   sale_of.size == deed_count and every sale in sale_of { sale < sale_count }
 }
 
-spec fn are_listed_in_order(calls: [Span]) -> Bool {
-  (every call in calls { call.west < call.east })
-    and every east in 0..calls.size, west in 0..east { calls[west].west <= calls[east].west }
+spec fn are_listed_in_order(paper_calls: [Span]) -> Bool {
+  (every call in paper_calls { call.west < call.east })
+    and every east in 0..paper_calls.size, west in 0..east {
+      paper_calls[west].west <= paper_calls[east].west
+    }
 }
 
 // No sale is empty, and each subdivision is a run of neighbors that are free to nest.
-fn is_arrangement(calls: [Span], sale_of: [SaleId], sale_count: Size) -> Bool {
-  proved require calls.size == sale_of.size and are_listed_in_order(calls)
+fn is_arrangement(paper_calls: [Span], sale_of: [SaleId], sale_count: Size) -> Bool {
+  proved require paper_calls.size == sale_of.size and are_listed_in_order(paper_calls)
   claim result
     == ((every sale in 0..sale_count { sale_of.has(sale) })
-      and has_no_paper_gaps(calls, sale_of)
-      and sells_inner_deeds_alone(calls, sale_of))
+      and has_no_paper_gaps(paper_calls, sale_of)
+      and sells_inner_deeds_alone(paper_calls, sale_of))
 
   // With no gap, the hundredth just west of a later lot is in one that's listed before it.
-  prove every east in 0..calls.size, west in 0..east {
-    if has_no_paper_gaps(calls, sale_of) and sale_of[west] == sale_of[east] {
-      calls[west].west == calls[east].west
-        or describes(calls, sale_of, sale_of[east], calls[east].west - 0.01)
+  prove every east in 0..paper_calls.size, west in 0..east {
+    if has_no_paper_gaps(paper_calls, sale_of) and sale_of[west] == sale_of[east] {
+      paper_calls[west].west == paper_calls[east].west
+        or describes(paper_calls, sale_of, sale_of[east], paper_calls[east].west - 0.01)
     }
   }
 
-  prove every east in 0..calls.size, west in 0..east {
-    if has_no_paper_gaps(calls, sale_of) and sale_of[west] == sale_of[east] {
-      continues_run(calls, sale_of, east)
+  prove every east in 0..paper_calls.size, west in 0..east {
+    if has_no_paper_gaps(paper_calls, sale_of) and sale_of[west] == sale_of[east] {
+      continues_run(paper_calls, sale_of, east)
     }
   }
 
   (every sale in 0..sale_count { sale_of.has(sale) })
-    and every east in 0..calls.size, west in 0..east {
+    and every east in 0..paper_calls.size, west in 0..east {
       sale_of[west] != sale_of[east]
-        or (continues_run(calls, sale_of, east)
-          and not has_outer(calls, west)
-          and not has_outer(calls, east))
+        or (continues_run(paper_calls, sale_of, east)
+          and not has_outer(paper_calls, west)
+          and not has_outer(paper_calls, east))
     }
 }
 
 // The deed touches a lot of its own sale that's listed before it.
-fn continues_run(calls: [Span], sale_of: [SaleId], deed: DeedId) -> Bool {
-  require deed < calls.size and calls.size == sale_of.size
+fn continues_run(paper_calls: [Span], sale_of: [SaleId], deed: DeedId) -> Bool {
+  require deed < paper_calls.size and paper_calls.size == sale_of.size
 
   any lot in 0..deed {
-    sale_of[lot] == sale_of[deed] and calls[lot].touches(calls[deed])
+    sale_of[lot] == sale_of[deed] and paper_calls[lot].touches(paper_calls[deed])
   }
 }
