@@ -67,6 +67,18 @@ spec fn is_inner(paper_calls: [Span], deed: Int) -> Bool {
   }
 }
 
+// Returns the first other deed that this one lies wholly inside.
+fn enclosing_deed(paper_calls: [Span], deed: DeedId) -> DeedId? {
+  require deed < paper_calls.size
+  claim (result is not none) == is_inner(paper_calls, deed)
+
+  for outer, call in paper_calls {
+    if outer != deed and call.encloses(paper_calls[deed]) { return outer }
+  }
+
+  none
+}
+
 // The two may still overlap.
 spec fn begins_and_ends_west_of(one: Span, other: Span) -> Bool {
   one.west < other.west and one.east < other.east
@@ -107,13 +119,6 @@ pub fn Arrangement.new(tract: Tract) -> Arrangement {
   var paper_calls = List<Span>()
   for deed in 0..count { paper_calls.push(tract.paper_call(deed)) }
   Arrangement { sale_of: List.filled_by(count, deed => deed), sale_count: count, paper_calls }
-}
-
-fn has_outer(paper_calls: [Span], deed: DeedId) -> Bool {
-  require deed < paper_calls.size
-  claim result == is_inner(paper_calls, deed)
-
-  any outer, call in paper_calls { outer != deed and call.encloses(paper_calls[deed]) }
 }
 
 // Returns a sale's deeds, from west to east.
@@ -289,21 +294,17 @@ spec fn Arrangement.has_inner_deed(self, sale: Int) -> Bool {
   any deed, its_sale in @sale_of { its_sale == sale and is_inner(@paper_calls, deed) }
 }
 
-// Fails if this is the sale of a deed that lies wholly inside another.
-fn Arrangement.refuse_inner_deed(self, sale: SaleId) {
-  claim fails == @has_inner_deed(sale)
+// Returns why this sale can't be nested, if its deed lies wholly inside another.
+fn Arrangement.inner_deed_refusal(self, sale: SaleId) -> Refusal? {
+  claim (result is not none) == @has_inner_deed(sale)
 
-  lots = @lots(sale)
-  for at, inner in lots {
-    // Without this, the proof depends on a long search.
-    invariant every done in 0..at { not is_inner(@paper_calls, lots[done]) }
-
-    for outer, call in @paper_calls {
-      if outer != inner and call.encloses(@paper_calls[inner]) {
-        fail Refusal.lies_inside(inner, outer)
-      }
+  for inner, its_sale in @sale_of {
+    if its_sale == sale and enclosing_deed(@paper_calls, inner) is some(outer) {
+      return :lies_inside(inner, outer)
     }
   }
+
+  none
 }
 
 fn Arrangement.adjoins_previous(self, sale: SaleId) -> Bool {
@@ -318,8 +319,7 @@ fn Arrangement.adjoins_previous(self, sale: SaleId) -> Bool {
 fn Arrangement.is_free_to_nest(self, sale: SaleId) -> Bool {
   claim if not @has_inner_deed(sale - 1) { result == @can_nest(sale) }
 
-  @refuse_inner_deed(sale) catch _ { return false }
-  @adjoins_previous(sale)
+  @inner_deed_refusal(sale) is none and @adjoins_previous(sale)
 }
 
 fn Arrangement.swapped(self, first: SaleId, second: SaleId) -> Arrangement {
@@ -333,9 +333,9 @@ fn Arrangement.swapped(self, first: SaleId, second: SaleId) -> Arrangement {
 fn Arrangement.merged_with_previous(self, merged: SaleId) -> Arrangement {
   require merged < @sale_count
 
-  @refuse_inner_deed(merged)
+  if @inner_deed_refusal(merged) is some(refusal) { fail refusal }
   if merged == 0 { fail Refusal.nothing_above(@is_free_to_nest(1)) }
-  @refuse_inner_deed(merged - 1)
+  if @inner_deed_refusal(merged - 1) is some(refusal) { fail refusal }
   if not @adjoins_previous(merged) { fail Refusal.not_neighbors }
 
   sale_of: List<SaleId> = @sale_of.map(sale => if sale >= merged { sale - 1 } else { sale })

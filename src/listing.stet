@@ -119,8 +119,8 @@ fn is_arrangement(paper_calls: [Span], sale_of: [SaleId], sale_count: Size) -> B
     and every east in 0..paper_calls.size, west in 0..east {
       sale_of[west] != sale_of[east]
         or (continues_run(paper_calls, sale_of, east)
-          and not has_outer(paper_calls, west)
-          and not has_outer(paper_calls, east))
+          and enclosing_deed(paper_calls, west) is none
+          and enclosing_deed(paper_calls, east) is none)
     }
 }
 
