@@ -1,17 +1,18 @@
 // The program's state, which knows nothing about the screen.
 import ./attempt { Action, Attempt }
 import ./catalog { Number }
+import ./prompt { Entry }
 
 pub type Page =
   | rules
   | board
   | arithmetic
-  | prompt(digits: Text)  // the board, while it asks which number to go to
+  | prompt(Entry)  // the board, while it asks which number to go to
 
 pub type App {
   pub page: Page = :rules,
   pub readonly current: Number = 1,
-  was_entry_refused: Bool = false,
+  prompt_refusal: Text? = none,    // until the next action or change of exercise
   attempts: Map<Number, Attempt>,  // those that have been opened
 }
   claim @attempts.has(@current)
@@ -28,11 +29,10 @@ pub fn App.has_check_mark(self, number: Number) -> Bool {
   @attempts.get(number) is some(attempt) and attempt.was_solved
 }
 
-// Returns what came of the last thing that the player did.
-pub fn App.notice(self) -> Text {
-  if not @was_entry_refused { return @attempt().notice }
-  "No such number. Exercises are 1 to 10, and practice tracts are 100 to 399."
-}
+// Returns what came of the last thing that the player did. The prompt's refusal covers the
+// attempt's notice and doesn't overwrite it, so that a hint is still there when the player comes
+// back.
+pub fn App.notice(self) -> Text { @prompt_refusal else @attempt().notice }
 
 // A claim can't call a method that edits, so it calls this.
 fn applied(take attempt: Attempt, action: Action) -> Attempt {
@@ -48,7 +48,7 @@ pub fn App.apply(edit self, action: Action) {
     other == @current or @attempts.get(other) == (old @attempts).get(other)
   }
 
-  @was_entry_refused = false
+  @prompt_refusal = none
   @attempts[@current].apply(action)
 }
 
@@ -60,7 +60,7 @@ pub fn App.open(edit self, number: Number) {
   }
 
   @current = number
-  @was_entry_refused = false
+  @prompt_refusal = none
 }
 
 // All of the player's work is kept, and an exercise that's shown for the first time is fresh.
@@ -80,7 +80,7 @@ pub fn App.change_exercise(edit self, step: Int) {
   @open(catalog.stepped(@current, step))
 }
 
-// Closes the prompt, and goes to the number that was typed there, if any was.
+// Closes the prompt, and goes where its entry leads.
 pub fn App.submit(edit self, typed: Int?) {
   claim @page is :board and @is_opened_from(old self)
   claim @current == match typed {
@@ -90,10 +90,10 @@ pub fn App.submit(edit self, typed: Int?) {
   }
 
   @page = :board
-  if Number.of(typed else @lowest_unsolved_tract()) is some(number) {
-    @open(number)
-  } else {
-    @was_entry_refused = true
+  match prompt.destination(typed) {
+    :lowest_unsolved_tract => @open(@lowest_unsolved_tract())
+    :numbered(number) => @open(number)
+    :nowhere(refusal) => @prompt_refusal = refusal
   }
 }
 
@@ -103,9 +103,9 @@ fn App.lowest_unsolved_tract(self) -> Number {
     result == 100 and every number in 100..400 { @has_check_mark(number) }
   }
 
-  for number in 100..400 {
+  for number in catalog.first_tract..=catalog.last_tract {
     if not @has_check_mark(number) { return number }
   }
 
-  100
+  catalog.first_tract
 }

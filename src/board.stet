@@ -1,6 +1,7 @@
 // The main page: an exercise's story, its sales and its markers.
 import extra/term_ui as ui
 import extra/tui { Run, Style }
+import ./app { App }
 import ./arrangement { Arrangement }
 import ./attempt { Attempt }
 import ./exercise { Exercise }
@@ -14,7 +15,8 @@ import ./worksheet
 const story_rows = 2
 const status_rows = 3
 
-pub fn show(attempt: Attempt, notice: Str) {
+pub fn show(app: App) {
+  attempt = app.attempt()
   (exercise, strip) = (attempt.exercise, attempt.survey().strip)
   table_rows = 1 + exercise.tract.deeds.size
   needed = story_rows + sketch.height + table_rows + exercise.markers.size + status_rows
@@ -29,7 +31,7 @@ pub fn show(attempt: Attempt, notice: Str) {
     if rows >= needed + 2 { ui.label("") }
     marker_list(exercise, strip)
     if rows >= needed + 4 { ui.label("") }
-    status(attempt, notice)
+    status(app)
   })
 }
 
@@ -89,13 +91,13 @@ fn marker_list(exercise: Exercise, strip: Strip) {
   }
 }
 
-fn status(attempt: Attempt, notice: Str) {
-  if attempt.is_solved() {
+fn status(app: App) {
+  if app.attempt().is_solved() {
     ui.text(
       "Solved! Every marker is matched. Press w for the worked arithmetic.",
       style: palette.good,
     )
   }
 
-  ui.text(notice, style: Style { italic: true })
+  ui.text(app.notice(), style: Style { italic: true })
 }

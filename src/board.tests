@@ -1,6 +1,5 @@
 // These tests read the whole board, and check it against the ground by their own working. They use
 // a window of 80 by 24 unless they give another size.
-import ./app { App }
 import ./arrangement { Move, SaleId }
 import ./attempt { Action }
 import ./catalog { Number }

@@ -3,11 +3,14 @@ import ./course { exercises }
 import ./exercise { Exercise }
 import ./practice
 
-pub type Number = Int where 1 <= it <= 10 or 100 <= it <= 399
+pub const first_tract = 100
+pub const last_tract = 399
+
+pub type Number = Int where 1 <= it <= 10 or first_tract <= it <= last_tract
 
 expect exercises.size == 10
 
-pub fn is_practice(number: Number) -> Bool { number >= 100 }
+pub fn is_practice(number: Number) -> Bool { number >= first_tract }
 
 pub fn exercise_for(number: Number) -> Exercise {
   if is_practice(number) { practice.exercise_for(number) } else { exercises[number - 1] }

@@ -7,6 +7,7 @@ import ./board
 import ./catalog
 import ./pages
 import ./palette
+import ./prompt { Entry }
 
 const board_keys: List<(Key, Action)> = [
   (:up, :select_previous),
@@ -20,8 +21,6 @@ const board_keys: List<(Key, Action)> = [
   (:char('h'), :hint),
 ]
 
-const max_digits = 3
-
 pub fn show(edit app: App) {
   ui.with_size((columns, rows) => ui.column(padding: (1, 0), () => {
     if columns < 80 or rows < 24 {
@@ -32,7 +31,7 @@ pub fn show(edit app: App) {
 
     match app.page {
       :board => board_page(edit app)
-      :prompt(digits) => prompt_page(edit app, digits)
+      :prompt(entry) => prompt_page(edit app, entry)
       :rules => {
         pages.show_rules()
         reading_keys(edit app, '?')
@@ -82,7 +81,7 @@ fn level_progress(app: App) -> List<Run> {
 }
 
 fn board_page(edit app: App) {
-  board.show(app.attempt(), app.notice())
+  board.show(app)
   key_row([
     ("↑↓", "select"),
     ("e", "earlier"),
@@ -108,48 +107,33 @@ fn board_page(edit app: App) {
 
   if ui.is_pressed(:char('n')) { app.change_exercise(1) }
   if ui.is_pressed(:char('p')) { app.change_exercise(-1) }
-  if ui.is_pressed(:char('t')) { app.page = :prompt("") }
+  if ui.is_pressed(:char('t')) { app.page = :prompt(Entry.new()) }
   if ui.is_pressed(:char('w')) { app.page = :arithmetic }
   if ui.is_pressed(:char('?')) { app.page = :rules }
 }
 
 // The prompt takes the place of the two rows of keys, so the board stays whole.
-fn prompt_page(edit app: App, digits: Str) {
-  board.show(app.attempt(), app.notice())
-  ui.label(
-    "Go to exercise 1 to 10, or practice tract 100 to 399: {digits.pad_end(max_digits, '_')}",
-    style: palette.heading,
-  )
-  destination = if digits.is_empty() { "lowest unsolved tract" } else { "go there" }
+fn prompt_page(edit app: App, entry: Entry) {
+  board.show(app)
+  ui.label("Go to exercise 1 to 10, or practice tract 100 to 399: {entry}", style: palette.heading)
+  destination = if entry.number() is none { "lowest unsolved tract" } else { "go there" }
   key_row([("Enter", destination), ("Backspace", "erase"), ("Esc", "cancel"), ("q", "quit")])
 
   for digit in "0123456789".chars {
-    if ui.is_pressed(:char(digit)) { app.page = :prompt(with_digits(digits, "{digit}")) }
+    if ui.is_pressed(:char(digit)) { app.page = :prompt(entry.with_digits("{digit}")) }
   }
 
   ui.on_event(event => {
     :paste(text) = event else return false
-    app.page = :prompt(with_digits(digits, text))
+    app.page = :prompt(entry.with_digits(text))
     true
   })
 
   // Some terminals send Ctrl-H for Backspace.
   erases = ui.is_pressed(:backspace) or ui.is_pressed(:char('h'), mods: :ctrl)
-  if erases and digits.size > 0 { app.page = :prompt(digits[..digits.size - 1]) }
+  if erases { app.page = :prompt(entry.without_last_digit()) }
   if ui.is_pressed(:escape) { app.page = :board }
-  if ui.is_pressed(:enter) { app.submit(digits.to_int()) }
-}
-
-// Adds the digits in what was typed or pasted to the prompt's entry. A leading zero stays only
-// until the next digit, so zeros alone are 0 and not an empty entry.
-fn with_digits(take entry: Text, input: Str) -> Text {
-  for byte in input.bytes {
-    if not byte.is_digit() { continue }
-    if entry == "0" { entry.clear() }
-    if entry.size < max_digits { entry.push(byte) }
-  }
-
-  entry
+  if ui.is_pressed(:enter) { app.submit(entry.number()) }
 }
 
 // The key that opened a page closes it too.
