@@ -50,7 +50,8 @@ A puzzle here is one of the ten exercises, or one of the 300 practice tracts.
 17. Every piece of disputed ground that a buyer holds shows as shading in that buyer's parcel. Where a
     parcel begins or ends in disputed ground, there's shading right beside that line, and a parcel with
     no disputed ground has none. That holds at 80 by 24 and in larger windows.
-18. No line is lost from the map, and a line is drawn under a marker only if it matches it.
+18. No line is lost from the map, and a line is drawn under a marker only if it matches it. Any
+    other line is drawn on the correct side of it.
 19. The program starts, and any tract opens, within a quarter of a second.
 
 ## Other rules
@@ -58,6 +59,7 @@ A puzzle here is one of the ten exercises, or one of the 300 practice tracts.
 - A deed lies wholly inside another even if they share one line or both. Pressing → on it gives that
   reason, even when there's no sale above.
 - Pressing → on the earliest sale points to the sale below exactly when the two can be nested.
+- Undo takes back exactly the latest change, even a restart, which returns to the opening arrangement.
 - A deed whose ground was all sold before gets nothing. One that an earlier deed cuts through gets
   the pieces on both sides, and so may a lot in a subdivision.
 - A subdivision shares ground lost to earlier deeds as it shares a shortage, wherever that ground is.
